@@ -1,0 +1,28 @@
+// How a panel is divided into pixels. Lengths are in millimetres, and y points down.
+import shading { Vec2, vec2 }
+
+// Each pixel takes a few hundred bytes while the panel ages, so this comes to a few gigabytes.
+pub const max_pixels = 16_000_000
+
+pub type Side = Int where 1 <= it <= max_pixels
+
+pub data Frame { width: Side, height: Side, pixels_per_mm: F32 }
+
+pub data Spot { x: Int, y: Int }
+
+pub fn Frame.pixel_count(self) -> Int { @width * @height }
+
+pub fn Frame.has(self, spot: Spot) -> Bool { 0 <= spot.x < @width and 0 <= spot.y < @height }
+
+// Pixels are stored a column at a time, so that water runs through memory in order.
+pub fn Frame.index(self, spot: Spot) -> Int { spot.x * @height + spot.y }
+
+pub fn Frame.spot(self, index: Int) -> Spot { Spot { x: index / @height, y: index % @height } }
+
+// Returns where the middle of a pixel is on the panel.
+pub fn Frame.point(self, index: Int) -> Vec2 {
+  spot = @spot(index)
+  vec2(F32(spot.x) + 0.5, F32(spot.y) + 0.5) / @pixels_per_mm
+}
+
+expect Frame { width: 4, height: 3, pixels_per_mm: 2 }.point(7) == vec2(1.25, 0.75)

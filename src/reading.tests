@@ -1,0 +1,45 @@
+fn mistake_in(text: Str) -> Text {
+  _ = read_description(text) catch mistake { return "{mistake.line else 0}: {mistake.message}" }
+  "none"
+}
+
+test "jobs are dated by the years before them" {
+  description = read_description("""
+    # A tank.
+    panel 30 20.2 seed 9 detail 1
+    paint primer #ff0000
+    years 12 wet
+    years 3 dry   # indoors
+
+    paint green #00ff00
+    """)
+  expect description.frame == Frame { width: 30, height: 21, pixels_per_mm: 1 }
+  expect description.seed == 9
+  expect description.jobs.map(job => job.age) == [0, 15]
+  expect description.spells
+    == [Spell { ends_at_age: 12, climate: :wet }, Spell { ends_at_age: 15, climate: :dry }]
+}
+
+test "a mistake in the panel line is explained" {
+  expect mistake_in("") == "0: there's no 'panel WIDTH HEIGHT' line"
+  expect mistake_in("\nyears 1 wet") == "2: expected 'panel' to come first, but found 'years'"
+  expect mistake_in("panel 10") == "1: expected a height from 1 to 100000, but the line ended"
+  expect mistake_in("panel NaN 1") == "1: expected a width from 1 to 100000, but found 'NaN'"
+  expect mistake_in("panel 9 9 big") == "1: expected 'detail' or 'seed', but found 'big'"
+  expect mistake_in("panel 2000 2000") == "none"
+  expect mistake_in("panel 2000 2001") == "1: that's over 16,000,000 pixels, so lower the detail"
+  expect mistake_in("panel 9 9\npanel 9 9") == "2: there's already a 'panel' line"
+}
+
+test "a mistake in the history is explained" {
+  expect mistake_in("panel 9 9\nrain") == "2: there's no statement called 'rain'"
+  expect mistake_in("panel 9 9\nyears 0 wet")
+    == "2: expected a number of years from 1 to 1000, but found '0'"
+  expect mistake_in("panel 9 9\nyears 1 damp")
+    == "2: expected dry, mild, wet or stormy, but found 'damp'"
+  expect mistake_in("panel 9 9\nyears 1 wet too") == "2: didn't expect 'too'"
+  expect mistake_in("panel 9 9\npaint red #f00")
+    == "2: expected a color such as #8a3324, but found '#f00'"
+  expect mistake_in("panel 9 9\npaint ../red #ff0000")
+    == "2: expected a name made of letters, digits, - and _, but found '../red'"
+}
