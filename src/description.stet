@@ -2,12 +2,7 @@
 import shading { Rgb }
 import ./frame { Frame }
 
-pub data Description {
-  frame: Frame,
-  seed: u32 = 1,
-  jobs: List<Job> = [],
-  spells: List<Spell> = [],
-}
+pub data Description { frame: Frame, seed: u32 = 1, jobs: List<Job> = [], spells: List<Spell> = [] }
 
 // Work that's done on the panel when it's `age` years old.
 pub data Job { age: Int, work: Work }
