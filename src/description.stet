@@ -1,8 +1,22 @@
 // A panel and its history, as the painter describes them.
-import shading { Rgb }
+import shading { Rgb, Vec2 }
 import ./frame { Frame }
 
-pub data Description { frame: Frame, seed: u32 = 1, jobs: List<Job> = [], spells: List<Spell> = [] }
+pub data Description {
+  frame: Frame,
+  seed: u32 = 1,
+  fittings: List<Fitting> = [],
+  jobs: List<Job> = [],
+  spells: List<Spell> = [],
+}
+
+// Places and sizes are in millimetres, from the top left corner.
+pub type Fitting =
+  | bolt(center: Vec2, size: F32)
+  | rivet(center: Vec2, size: F32)
+  | flange(center: Vec2, size: F32)
+  | seam(from: Vec2, to: Vec2)
+  | weld(from: Vec2, to: Vec2)
 
 // Work that's done on the panel when it's `age` years old.
 pub data Job { age: Int, work: Work }

@@ -25,4 +25,15 @@ pub fn Frame.point(self, index: Int) -> Vec2 {
   vec2(F32(spot.x) + 0.5, F32(spot.y) + 0.5) / @pixels_per_mm
 }
 
+// Visits the index of each pixel that overlaps the box with these corners.
+pub fn Frame.for_each_between(self, top_left: Vec2, bottom_right: Vec2, visit: fn(Int)) {
+  low = (top_left * @pixels_per_mm).map(F32.floor)
+  high = (bottom_right * @pixels_per_mm).map(F32.ceil)
+  for x in low.x.to_int_clamped(0, @width)..high.x.to_int_clamped(0, @width) {
+    for y in low.y.to_int_clamped(0, @height)..high.y.to_int_clamped(0, @height) {
+      visit(@index(Spot { x, y }))
+    }
+  }
+}
+
 expect Frame { width: 4, height: 3, pixels_per_mm: 2 }.point(7) == vec2(1.25, 0.75)

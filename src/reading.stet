@@ -1,12 +1,14 @@
 // Reads a description from its text. README.md gives the format.
-import shading { Rgb, srgb }
-import ./description { Climate, Description, Job, Paint, Spell }
+import math { tau }
+import shading { Rgb, Vec2, direction, srgb, vec2 }
+import ./description { Climate, Description, Fitting, Job, Paint, Spell }
 import ./frame { Frame, Side, max_pixels }
 import ./line { Line, Mistake }
 
 // Beyond 100 m, an F32 is too coarse to place a pixel.
 const max_length: F32 = 100_000
 const max_years_in_spell = 1000
+const max_fasteners_in_line = 10_000
 
 const name_letters = ascii_set_where(c => c is 'a'..='z' | 'A'..='Z' | '0'..='9' | '-' | '_')
 
@@ -62,9 +64,59 @@ fn read_statement(edit line: Line, edit description: Description) {
     "paint" => description.jobs.push(Job { age, work: :paint(read_paint(edit line)) })
     "years" => description.spells.push(read_spell(edit line, age))
     "panel" => fail line.mistake("there's already a 'panel' line")
-    other => fail line.mistake("there's no statement called '{other}'")
+    other => {
+      description.fittings.append(read_fittings(edit line, other))
+      if age > 0 or not description.jobs.is_empty() {
+        fail line.mistake("'{other}' has to come before the paint and the years")
+      }
+    }
   }
 }
+
+fn read_fittings(edit line: Line, statement: Str) -> List<Fitting> {
+  match statement {
+    "bolt" => [:bolt(read_point(edit line), read_size(edit line))]
+    "rivet" => [:rivet(read_point(edit line), read_size(edit line))]
+    "flange" => [:flange(read_point(edit line), read_size(edit line))]
+    "bolts" => read_fasteners(edit line, (center, size) => :bolt(center, size))
+    "rivets" => read_fasteners(edit line, (center, size) => :rivet(center, size))
+    "seam" | "weld" => {
+      from = read_point(edit line)
+      to = read_point(edit line)
+      if (to - from).length() < 1 { fail line.mistake("its ends have to be 1 mm apart or more") }
+      [if statement == "seam" { :seam(from, to) } else { :weld(from, to) }]
+    }
+    else => fail line.mistake("there's no statement called '{statement}'")
+  }
+}
+
+// Reads "COUNT SIZE row X Y X Y" or "COUNT SIZE ring X Y DIAMETER".
+fn read_fasteners(edit line: Line, fastener: fn(Vec2, F32) -> Fitting) -> List<Fitting> {
+  count = line.whole_number("a count", 2, max_fasteners_in_line)
+  size = read_size(edit line)
+  match line.word("'row' or 'ring'")[..] {
+    "row" => {
+      first = read_point(edit line)
+      last = read_point(edit line)
+      List.filled_by(count, i => fastener(first.mix(last, F32(i) / F32(count - 1)), size))
+    }
+    "ring" => {
+      center = read_point(edit line)
+      radius = read_size(edit line) / 2
+      List.filled_by(count, i => {
+        angle = F32(tau) * ((F32(i) + 0.5) / F32(count) - 0.25)
+        fastener(center + direction(angle) * radius, size)
+      })
+    }
+    other => fail line.mistake("expected 'row' or 'ring', but found '{other}'")
+  }
+}
+
+fn read_point(edit line: Line) -> Vec2 {
+  vec2(line.decimal("an x", -max_length, max_length), line.decimal("a y", -max_length, max_length))
+}
+
+fn read_size(edit line: Line) -> F32 { line.decimal("a size", 1, max_length) }
 
 fn read_paint(edit line: Line) -> Paint {
   name = line.read<Text>("a name made of letters, digits, - and _", parse_name)

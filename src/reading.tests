@@ -43,3 +43,20 @@ test "a mistake in the history is explained" {
   expect mistake_in("panel 9 9\npaint ../red #ff0000")
     == "2: expected a name made of letters, digits, - and _, but found '../red'"
 }
+
+test "fasteners are spaced evenly along a row or around a ring" {
+  expect read_description("panel 9 9\nbolts 3 8 row 10 5 30 45").fittings
+    == [:bolt(vec2(10, 5), 8), :bolt(vec2(20, 25), 8), :bolt(vec2(30, 45), 8)]
+  ring = read_description("panel 9 9\nrivets 2 8 ring 50 40 20").fittings
+  expect ring is [:rivet(right, _), :rivet(left, _)]
+    and (right - vec2(60, 40)).length() < 0.001
+    and (left - vec2(40, 40)).length() < 0.001
+}
+
+test "a mistake in a fitting is explained" {
+  expect mistake_in("panel 9 9\nbolt 1 1 0") == "2: expected a size from 1 to 100000, but found '0'"
+  expect mistake_in("panel 9 9\nseam 1 1 1 1") == "2: its ends have to be 1 mm apart or more"
+  expect mistake_in("panel 9 9\nbolts 2 5 arc") == "2: expected 'row' or 'ring', but found 'arc'"
+  expect mistake_in("panel 9 9\nyears 1 dry\nbolt 1 1 5")
+    == "3: 'bolt' has to come before the paint and the years"
+}

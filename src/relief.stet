@@ -1,0 +1,99 @@
+// The shape of the metal: how far each pixel stands out from the sheet, in millimetres.
+import shading { Vec2, direction, saturate, smoothstep, vec2 }
+import ./description { Description, Fitting }
+import ./field { Field }
+import ./noise { Noise }
+
+pub data Relief { heights: Field }
+
+pub fn Relief.new(description: Description) -> Relief {
+  var relief = Relief { heights: Field.of(description.frame, _ => 0) }
+  noise = Noise.new(description.seed)
+  for fitting in description.fittings { relief.add(fitting, noise) }
+  relief
+}
+
+fn Relief.add(edit self, fitting: Fitting, noise: Noise) {
+  match fitting {
+    :bolt(center, size) => {
+      turn = direction(noise.white(center) * 6)
+      @mount(center, vec2(size, size), offset => bolt(offset.rotate(turn), size))
+    }
+    :rivet(center, size) => @mount(center, vec2(size, size), offset => rivet(offset, size))
+    :flange(center, size) => @mount(center, vec2(size, size) / 2, offset => flange(offset, size))
+    :seam(from, to) => @lay(from, to, lap_width, (_, across, beyond) => lap(across, beyond))
+    :weld(from, to) => @lay(from, to, 6, (along, across, beyond) => {
+      weld(along, across + noise.smooth(vec2(along / 9, from.y)) * 0.5, beyond)
+    })
+  }
+}
+
+// Sets a rigid part on the highest point beneath it. `shape` gives the part's thickness at an
+// offset from its center, and has to be 0 beyond `reach`.
+fn Relief.mount(edit self, center: Vec2, reach: Vec2, shape: fn(Vec2) -> F32) {
+  frame = @heights.frame
+  var base: F32 = 0, covered = List<(Int, F32)>()
+  frame.for_each_between(center - reach, center + reach, index => {
+    thickness = shape(frame.point(index) - center)
+    if thickness > 0 {
+      covered.push((index, thickness))
+      base = max(base, @heights.values[index])
+    }
+  })
+
+  for (index, thickness) in covered { @heights.values[index] = base + thickness }
+}
+
+// Raises the metal along a line. `shape` is given a point's distance along the line, to its left
+// as you follow it, and beyond its nearer end.
+fn Relief.lay(edit self, from: Vec2, to: Vec2, reach: F32, shape: fn(F32, F32, F32) -> F32) {
+  frame = @heights.frame
+  length = (to - from).length()
+  forward = (to - from).normalize() else panic("a line's ends were checked to be apart")
+  margin = vec2(reach, reach) * 1.5
+  frame.for_each_between(from.min(to) - margin, from.max(to) + margin, index => {
+    offset = frame.point(index) - from
+    along = offset.dot(forward)
+    beyond = max(max(-along, along - length), 0)
+    @heights.values[index] += shape(along, offset.cross(forward), beyond)
+  })
+}
+
+// Rises from 0 to 1 as a point goes `width` inside an outline, with a rounded shoulder.
+fn bevel(depth: F32, width: F32) -> F32 {
+  t = saturate(depth / width)
+  t * (2 - t)
+}
+
+// A chamfered hexagonal head, `size` across its flats, on a washer.
+fn bolt(offset: Vec2, size: F32) -> F32 {
+  radius = offset.length() / size
+  folded = offset.abs() / size
+  hexagon = max(folded.y, folded.dot(vec2(0.866, 0.5)))
+  head = bevel(0.5 - hexagon, 0.09) * (0.36 - max(radius - 0.43, 0) * 0.6)
+  (bevel(0.78 - radius, 0.08) * 0.11 + head) * size
+}
+
+fn rivet(offset: Vec2, size: F32) -> F32 {
+  radius = offset.length() / size
+  if radius < 0.5 { ((0.29 - radius * radius).sqrt() - 0.2) * size } else { 0 }
+}
+
+// A thick disc with a raised rim.
+fn flange(offset: Vec2, size: F32) -> F32 {
+  depth = size / 2 - offset.length()
+  bevel(depth, 2.5) * 6 - smoothstep(5, 8, depth) * 1.2
+}
+
+const lap_width: F32 = 60
+
+// The edge of a sheet that overlaps another, and slopes back down to it.
+fn lap(across: F32, beyond: F32) -> F32 {
+  bevel(across, 1.6) * smoothstep(lap_width, 0, across) * smoothstep(20, 0, beyond) * 3
+}
+
+// A bead with crescent ripples.
+fn weld(along: F32, across: F32, beyond: F32) -> F32 {
+  ripple = (along * 1.7 + across * across * 0.3 + (along * 0.31).sin()).sin()
+  bevel(4.5 - across.hypot(beyond), 4.5) * (2.3 + ripple * 0.17)
+}
