@@ -15,6 +15,7 @@ pub type Fitting =
   | bolt(center: Vec2, size: F32)
   | rivet(center: Vec2, size: F32)
   | flange(center: Vec2, size: F32)
+  | plate(center: Vec2, size: Vec2, lines: List<Text>)
   | seam(from: Vec2, to: Vec2)
   | weld(from: Vec2, to: Vec2)
 

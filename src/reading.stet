@@ -3,6 +3,7 @@ import math { tau }
 import shading { Rgb, Vec2, direction, srgb, vec2 }
 import ./description { Climate, Description, Fitting, Job, Paint, Spell }
 import ./frame { Frame, Side, max_pixels }
+import ./lettering
 import ./line { Line, Mistake }
 
 // Beyond 100 m, an F32 is too coarse to place a pixel.
@@ -78,6 +79,7 @@ fn read_fittings(edit line: Line, statement: Str) -> List<Fitting> {
     "bolt" => [:bolt(read_point(edit line), read_size(edit line))]
     "rivet" => [:rivet(read_point(edit line), read_size(edit line))]
     "flange" => [:flange(read_point(edit line), read_size(edit line))]
+    "plate" => [read_plate(edit line)]
     "bolts" => read_fasteners(edit line, (center, size) => :bolt(center, size))
     "rivets" => read_fasteners(edit line, (center, size) => :rivet(center, size))
     "seam" | "weld" => {
@@ -88,6 +90,22 @@ fn read_fittings(edit line: Line, statement: Str) -> List<Fitting> {
     }
     else => fail line.mistake("there's no statement called '{statement}'")
   }
+}
+
+fn read_plate(edit line: Line) -> Fitting {
+  center = read_point(edit line)
+  size = vec2(read_size(edit line), read_size(edit line))
+  var lines = List<Text>()
+  while not line.is_finished() {
+    text = line.word("lettering")
+    for letter in text.chars {
+      if not lettering.can_draw(letter) { fail line.mistake("a plate can't show '{letter}'") }
+    }
+
+    lines.push(text)
+  }
+
+  :plate(center, size, lines)
 }
 
 // Reads "COUNT SIZE row X Y X Y" or "COUNT SIZE ring X Y DIAMETER".

@@ -55,6 +55,7 @@ test "fasteners are spaced evenly along a row or around a ring" {
 
 test "a mistake in a fitting is explained" {
   expect mistake_in("panel 9 9\nbolt 1 1 0") == "2: expected a size from 1 to 100000, but found '0'"
+  expect mistake_in("panel 9 9\nplate 4 4 8 8 CAFÉ") == "2: a plate can't show 'É'"
   expect mistake_in("panel 9 9\nseam 1 1 1 1") == "2: its ends have to be 1 mm apart or more"
   expect mistake_in("panel 9 9\nbolts 2 5 arc") == "2: expected 'row' or 'ring', but found 'arc'"
   expect mistake_in("panel 9 9\nyears 1 dry\nbolt 1 1 5")

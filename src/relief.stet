@@ -2,6 +2,7 @@
 import shading { Vec2, direction, saturate, smoothstep, vec2 }
 import ./description { Description, Fitting }
 import ./field { Field }
+import ./lettering { Lettering }
 import ./noise { Noise }
 
 pub data Relief { heights: Field }
@@ -21,11 +22,25 @@ fn Relief.add(edit self, fitting: Fitting, noise: Noise) {
     }
     :rivet(center, size) => @mount(center, vec2(size, size), offset => rivet(offset, size))
     :flange(center, size) => @mount(center, vec2(size, size) / 2, offset => flange(offset, size))
+    :plate(center, size, lines) => @add_plate(center, size, lines)
     :seam(from, to) => @lay(from, to, lap_width, (_, across, beyond) => lap(across, beyond))
     :weld(from, to) => @lay(from, to, 6, (along, across, beyond) => {
       weld(along, across + noise.smooth(vec2(along / 9, from.y)) * 0.5, beyond)
     })
   }
+}
+
+// A plate with lettering also has a raised border. One without is a plain hatch or patch.
+fn Relief.add_plate(edit self, center: Vec2, size: Vec2, lines: [Text]) {
+  @mount(center, size / 2, offset => bevel(plate_depth(offset, size), 1.8) * 3.5)
+  if lines.is_empty() { return }
+
+  margin = min(size.x, size.y) * 0.16
+  lettering = Lettering.new(lines, size - vec2(margin * 3.6, margin * 2))
+  @mount(center, size / 2, offset => {
+    border = margin * 0.14 - (plate_depth(offset, size) - 2 - margin * 0.2).abs()
+    bevel(max(lettering.depth(offset), border), 1.1) * 1.3
+  })
 }
 
 // Sets a rigid part on the highest point beneath it. `shape` gives the part's thickness at an
@@ -83,6 +98,13 @@ fn rivet(offset: Vec2, size: F32) -> F32 {
 fn flange(offset: Vec2, size: F32) -> F32 {
   depth = size / 2 - offset.length()
   bevel(depth, 2.5) * 6 - smoothstep(5, 8, depth) * 1.2
+}
+
+// How far a point is inside a rectangle with rounded corners.
+fn plate_depth(offset: Vec2, size: Vec2) -> F32 {
+  radius = min(size.x, size.y) * 0.12
+  outside = offset.abs() - size / 2 + vec2(radius, radius)
+  radius - outside.max(vec2(0, 0)).length() - min(max(outside.x, outside.y), 0)
 }
 
 const lap_width: F32 = 60

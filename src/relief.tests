@@ -26,3 +26,9 @@ test "fittings may hang over the border, or miss the panel" {
   expect heights_with("rivet 0 0 10").at(0, 0) > 0
   expect heights_with("bolt -90 500 10\nweld 200 -9 300 -9").values.all(height => height == 0)
 }
+
+test "a plate's letters stand out from it" {
+  heights = heights_with("plate 50 50 90 50 I")
+  expect heights.at(50, 50) > heights.at(30, 50) > 0
+  expect heights.at(50, 20) == 0
+}
