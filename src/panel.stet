@@ -2,9 +2,11 @@
 import ./coats { CoatNumber, Coats, Film }
 import ./description { Description, Paint }
 import ./frame { Frame }
+import ./relief { Relief }
 
 pub type Panel {
   pub readonly frame: Frame,
+  pub readonly relief: Relief,
   pub readonly age: Int = 0,
   pub readonly paints: List<Paint> = [],  // by coat number
   pub readonly pixels: List<Coats>,
@@ -13,7 +15,12 @@ pub type Panel {
 // Returns the panel at age 0, with its first coats on.
 pub fn Panel.new(description: Description) -> Panel {
   frame = description.frame
-  var panel = Panel { frame, pixels: List.filled(frame.pixel_count(), Coats.bare()) }
+  var panel = Panel {
+    frame,
+    relief: Relief.new(description),
+    pixels: List.filled(frame.pixel_count(), Coats.bare()),
+  }
+
   panel.do_jobs(description)
   panel
 }
