@@ -20,5 +20,7 @@ years 14 wet
 years 4 mild
 
 paint blue #6f9ba3
+paint black #26282a on plates
+paint white #e6e0cc on letters
 years 20 wet
 years 12 stormy

@@ -24,7 +24,12 @@ pub data Job { age: Int, work: Work }
 
 pub type Work = paint(Paint)
 
-pub data Paint { name: Text, color: Rgb }
+pub data Paint { name: Text, color: Rgb, area: Area }
+
+pub type Area = everywhere | on(Part) | patch(center: Vec2, size: Vec2)
+
+// What a pixel belongs to. Rivets count as bolts, and a plate's border as letters.
+pub type Part = sheet | bolts | flanges | plates | letters
 
 // A run of years with the same weather, which starts where the spell before it ends.
 pub data Spell { ends_at_age: Int, climate: Climate }

@@ -35,6 +35,13 @@ pub fn Line.finish(self) {
   if @words.get(@at) is some(extra) { fail @mistake("didn't expect '{extra}'") }
 }
 
+// Skips the next word if it's this one.
+pub fn Line.eat(edit self, keyword: Str) -> Bool {
+  found = @words.get(@at) is some(word) and word == keyword
+  if found { @at += 1 }
+  found
+}
+
 // Reads the next word by `parse`. `wanted` describes it, in case it's missing or wrong.
 pub fn Line.read<T: Owned>(edit self, wanted: Str, parse: fn(Str) -> T?) -> T {
   word = @words.get(@at) else fail @mistake("expected {wanted}, but the line ended")

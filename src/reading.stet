@@ -1,7 +1,7 @@
 // Reads a description from its text. README.md gives the format.
 import math { tau }
 import shading { Rgb, Vec2, direction, srgb, vec2 }
-import ./description { Climate, Description, Fitting, Job, Paint, Spell }
+import ./description { Area, Climate, Description, Fitting, Job, Paint, Part, Spell }
 import ./frame { Frame, Side, max_pixels }
 import ./lettering
 import ./line { Line, Mistake }
@@ -32,7 +32,10 @@ pub fn read_description(text: Str) -> Description {
 }
 
 fn read_panel(edit line: Line) -> Description {
-  _ = line.read<Bool>("'panel' to come first", word => if word == "panel" { true } else { none })
+  if not line.eat("panel") {
+    fail line.mistake("expected 'panel WIDTH HEIGHT' to come first")
+  }
+
   width = line.decimal("a width", 1, max_length)
   height = line.decimal("a height", 1, max_length)
   var pixels_per_mm: F32 = 2, seed: u32 = 1
@@ -139,7 +142,16 @@ fn read_size(edit line: Line) -> F32 { line.decimal("a size", 1, max_length) }
 fn read_paint(edit line: Line) -> Paint {
   name = line.read<Text>("a name made of letters, digits, - and _", parse_name)
   color = line.read<Rgb>("a color such as #8a3324", parse_color)
-  Paint { name, color }
+  Paint { name, color, area: read_area(edit line) }
+}
+
+fn read_area(edit line: Line) -> Area {
+  if not line.eat("on") { return :everywhere }
+  if line.eat("patch") {
+    return :patch(read_point(edit line), vec2(read_size(edit line), read_size(edit line)))
+  }
+
+  :on(line.read<Part>("sheet, bolts, flanges, plates, letters or patch", Part.from_name))
 }
 
 fn read_spell(edit line: Line, starts_at_age: Int) -> Spell {

@@ -22,7 +22,7 @@ test "jobs are dated by the years before them" {
 
 test "a mistake in the panel line is explained" {
   expect mistake_in("") == "0: there's no 'panel WIDTH HEIGHT' line"
-  expect mistake_in("\nyears 1 wet") == "2: expected 'panel' to come first, but found 'years'"
+  expect mistake_in("\nyears 1 wet") == "2: expected 'panel WIDTH HEIGHT' to come first"
   expect mistake_in("panel 10") == "1: expected a height from 1 to 100000, but the line ended"
   expect mistake_in("panel NaN 1") == "1: expected a width from 1 to 100000, but found 'NaN'"
   expect mistake_in("panel 9 9 big") == "1: expected 'detail' or 'seed', but found 'big'"
@@ -40,6 +40,8 @@ test "a mistake in the history is explained" {
   expect mistake_in("panel 9 9\nyears 1 wet too") == "2: didn't expect 'too'"
   expect mistake_in("panel 9 9\npaint red #f00")
     == "2: expected a color such as #8a3324, but found '#f00'"
+  expect mistake_in("panel 9 9\npaint red #ff0000 on top")
+    == "2: expected sheet, bolts, flanges, plates, letters or patch, but found 'top'"
   expect mistake_in("panel 9 9\npaint ../red #ff0000")
     == "2: expected a name made of letters, digits, - and _, but found '../red'"
 }

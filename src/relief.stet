@@ -1,14 +1,19 @@
 // The shape of the metal: how far each pixel stands out from the sheet, in millimetres.
 import shading { Vec2, direction, saturate, smoothstep, vec2 }
-import ./description { Description, Fitting }
+import ./description { Description, Fitting, Part }
 import ./field { Field }
 import ./lettering { Lettering }
 import ./noise { Noise }
 
-pub data Relief { heights: Field }
+pub data Relief { heights: Field, parts: List<Part> }
 
 pub fn Relief.new(description: Description) -> Relief {
-  var relief = Relief { heights: Field.of(description.frame, _ => 0) }
+  frame = description.frame
+  var relief = Relief {
+    heights: Field.of(frame, _ => 0),
+    parts: List.filled(frame.pixel_count(), Part.sheet),
+  }
+
   noise = Noise.new(description.seed)
   for fitting in description.fittings { relief.add(fitting, noise) }
   relief
@@ -18,10 +23,11 @@ fn Relief.add(edit self, fitting: Fitting, noise: Noise) {
   match fitting {
     :bolt(center, size) => {
       turn = direction(noise.white(center) * 6)
-      @mount(center, vec2(size, size), offset => bolt(offset.rotate(turn), size))
+      @mount(:bolts, center, vec2(size, size), offset => bolt(offset.rotate(turn), size))
     }
-    :rivet(center, size) => @mount(center, vec2(size, size), offset => rivet(offset, size))
-    :flange(center, size) => @mount(center, vec2(size, size) / 2, offset => flange(offset, size))
+    :rivet(center, size) => @mount(:bolts, center, vec2(size, size), offset => rivet(offset, size))
+    :flange(center, size) =>
+      @mount(:flanges, center, vec2(size, size) / 2, offset => flange(offset, size))
     :plate(center, size, lines) => @add_plate(center, size, lines)
     :seam(from, to) => @lay(from, to, lap_width, (_, across, beyond) => lap(across, beyond))
     :weld(from, to) => @lay(from, to, 6, (along, across, beyond) => {
@@ -32,12 +38,12 @@ fn Relief.add(edit self, fitting: Fitting, noise: Noise) {
 
 // A plate with lettering also has a raised border. One without is a plain hatch or patch.
 fn Relief.add_plate(edit self, center: Vec2, size: Vec2, lines: [Text]) {
-  @mount(center, size / 2, offset => bevel(plate_depth(offset, size), 1.8) * 3.5)
+  @mount(:plates, center, size / 2, offset => bevel(plate_depth(offset, size), 1.8) * 3.5)
   if lines.is_empty() { return }
 
   margin = min(size.x, size.y) * 0.16
   lettering = Lettering.new(lines, size - vec2(margin * 3.6, margin * 2))
-  @mount(center, size / 2, offset => {
+  @mount(:letters, center, size / 2, offset => {
     border = margin * 0.14 - (plate_depth(offset, size) - 2 - margin * 0.2).abs()
     bevel(max(lettering.depth(offset), border), 1.1) * 1.3
   })
@@ -45,7 +51,7 @@ fn Relief.add_plate(edit self, center: Vec2, size: Vec2, lines: [Text]) {
 
 // Sets a rigid part on the highest point beneath it. `shape` gives the part's thickness at an
 // offset from its center, and has to be 0 beyond `reach`.
-fn Relief.mount(edit self, center: Vec2, reach: Vec2, shape: fn(Vec2) -> F32) {
+fn Relief.mount(edit self, part: Part, center: Vec2, reach: Vec2, shape: fn(Vec2) -> F32) {
   frame = @heights.frame
   var base: F32 = 0, covered = List<(Int, F32)>()
   frame.for_each_between(center - reach, center + reach, index => {
@@ -56,7 +62,10 @@ fn Relief.mount(edit self, center: Vec2, reach: Vec2, shape: fn(Vec2) -> F32) {
     }
   })
 
-  for (index, thickness) in covered { @heights.values[index] = base + thickness }
+  for (index, thickness) in covered {
+    @heights.values[index] = base + thickness
+    @parts[index] = part
+  }
 }
 
 // Raises the metal along a line. `shape` is given a point's distance along the line, to its left
