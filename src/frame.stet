@@ -12,6 +12,8 @@ pub data Spot { x: Int, y: Int }
 
 pub fn Frame.pixel_count(self) -> Int { @width * @height }
 
+pub fn Frame.size(self) -> Vec2 { vec2(F32(@width), F32(@height)) / @pixels_per_mm }
+
 pub fn Frame.has(self, spot: Spot) -> Bool { 0 <= spot.x < @width and 0 <= spot.y < @height }
 
 // Pixels are stored a column at a time, so that water runs through memory in order.
@@ -23,6 +25,15 @@ pub fn Frame.spot(self, index: Int) -> Spot { Spot { x: index / @height, y: inde
 pub fn Frame.point(self, index: Int) -> Vec2 {
   spot = @spot(index)
   vec2(F32(spot.x) + 0.5, F32(spot.y) + 0.5) / @pixels_per_mm
+}
+
+// Returns the pixel that's nearest to a point.
+pub fn Frame.index_at(self, point: Vec2) -> Int {
+  scaled = point * @pixels_per_mm
+  @index(Spot {
+    x: scaled.x.to_int_clamped(0, @width - 1),
+    y: scaled.y.to_int_clamped(0, @height - 1),
+  })
 }
 
 // Visits the index of each pixel that overlaps the box with these corners.

@@ -29,7 +29,7 @@ pub fn Lighting.shade(self, index: Int, material: Material) -> Rgb {
 
   // The eye is a little way off, so highlights and brightness shift across the panel.
   frame = @heights.frame
-  size = vec2(F32(frame.width), F32(frame.height)) / frame.pixels_per_mm
+  size = frame.size()
   from_center = (frame.point(index) - size / 2) / size.length()
   toward_eye = Vec3.of(from_center * -0.7, 1).normalize_or_zero()
   halfway = (toward_eye + toward_sun).normalize_or_zero()

@@ -1,14 +1,23 @@
 // Irregular patterns that depend only on a seed and a place, so they never use up random numbers.
+import random { Rng }
 import shading { Vec2, mix, vec2 }
 
 pub type Noise { key: u64 }
 
 pub fn Noise.new(seed: u32) -> Noise { Noise { key: scramble(u64(seed) + 1) } }
 
+// Each use has its own pattern, so that one doesn't echo another.
+pub type Purpose = fittings | preparation | coats | knocks | texture
+
+pub fn Noise.of(self, purpose: Purpose) -> Noise { @variant(Int(purpose)) }
+
 // Returns one of many patterns that are unrelated to this one and to each other.
 pub fn Noise.variant(self, number: Int) -> Noise {
   Noise { key: scramble(@key +% u64.wrap(number) *% 0x9e37_79b9_7f4a_7c15 +% 1) }
 }
+
+// Random numbers for events, such as one year's knocks.
+pub fn Noise.rng(self) -> Rng { random.new(@key) }
 
 fn scramble(bits: u64) -> u64 {
   first = (bits ^ (bits >> 30)) *% 0xbf58_476d_1ce4_e5b9
@@ -52,6 +61,19 @@ pub fn Noise.rough(self, point: Vec2, octaves: Int) -> F32 {
   }
 
   total
+}
+
+// Returns the nearest of some scattered sites, about 1 apart. The points that share one make a
+// polygon.
+pub fn Noise.nearest_site(self, point: Vec2) -> Vec2 {
+  var nearest = point + vec2(9, 9)
+  for k in 0..9 {
+    corner = point.map(F32.floor) + vec2(F32(k % 3 - 1), F32(k / 3 - 1))
+    site = corner + @at_corner(corner)
+    if (site - point).length_squared() < (nearest - point).length_squared() { nearest = site }
+  }
+
+  nearest
 }
 
 test "noise is centered on 0, varies, and differs between variants" (seed: u32) {

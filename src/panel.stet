@@ -1,28 +1,33 @@
 // A panel at one age, and how it gets a year older.
+import parallel
 import shading { vec2 }
-import ./coats { CoatNumber, Coats, Film }
+import ./chipping
 import ./description { Area, Description, Paint }
+import ./field { Field }
 import ./frame { Frame }
 import ./noise { Noise }
+import ./paintwork { Applied, Paintwork }
 import ./relief { Relief }
 
 pub type Panel {
   pub readonly frame: Frame,
   pub readonly noise: Noise,
   pub readonly relief: Relief,
+  pub readonly edges: Field,
   pub readonly age: Int = 0,
-  pub readonly paints: List<Paint> = [],  // by coat number
-  pub readonly pixels: List<Coats>,
+  pub readonly paintwork: Paintwork,
 }
 
 // Returns the panel at age 0, with its first coats on.
 pub fn Panel.new(description: Description) -> Panel {
   frame = description.frame
+  relief = Relief.new(description)
   var panel = Panel {
     frame,
     noise: Noise.new(description.seed),
-    relief: Relief.new(description),
-    pixels: List.filled(frame.pixel_count(), Coats.bare()),
+    edges: chipping.edges(relief.heights),
+    relief,
+    paintwork: Paintwork.bare(frame.pixel_count()),
   }
 
   panel.do_jobs(description)
@@ -30,8 +35,17 @@ pub fn Panel.new(description: Description) -> Panel {
 }
 
 pub fn Panel.pass_year(edit self, description: Description) {
+  @chip()
   @age += 1
   @do_jobs(description)
+}
+
+fn Panel.chip(edit self) {
+  var rng = @noise.of(:knocks).variant(@age).rng()
+  chipping.knock(edit @paintwork, @edges, @noise.of(:knocks), edit rng)
+  @paintwork.wear_all(parallel.map(@edges.values, edge => {
+    chipping.wear_units(chipping.yearly_weathering(edge))
+  }))
 }
 
 fn Panel.do_jobs(edit self, description: Description) {
@@ -44,13 +58,13 @@ fn Panel.do_jobs(edit self, description: Description) {
 }
 
 fn Panel.paint(edit self, paint: Paint) {
-  coat = CoatNumber(@paints.size)
-  noise = @noise.variant(coat)
-  for index, edit coats in @pixels {
-    if is_brushed(paint.area, @relief, noise, index) { coats.cover(Film { coat, grip: 1 }) }
-  }
+  noise = @noise.of(:coats).variant(@paintwork.applied.size)
+  grips: List<u32?> = parallel.filled_by(@frame.pixel_count(), index => {
+    if not is_brushed(paint.area, @relief, noise, index) { return none }
+    chipping.grip(@noise.of(:preparation), noise, @frame.point(index))
+  })
 
-  @paints.push(paint)
+  @paintwork.apply(Applied { paint, at_age: @age }, grips)
 }
 
 fn is_brushed(area: Area, relief: Relief, noise: Noise, index: Int) -> Bool {

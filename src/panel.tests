@@ -1,5 +1,6 @@
 import ./frame { Spot }
 import ./reading { read_description }
+import ./coats { CoatNumber }
 
 // The panel at the end of its history.
 fn aged(text: Str) -> Panel {
@@ -10,7 +11,7 @@ fn aged(text: Str) -> Panel {
 }
 
 fn Panel.coats_at(self, x: Int, y: Int) -> List<CoatNumber> {
-  @pixels[@frame.index(Spot { x, y })].films.map(film => film.coat)
+  @paintwork.pixels[@frame.index(Spot { x, y })].films.map(film => film.coat)
 }
 
 test "a coat can go on one kind of part, or on a patch" {
@@ -29,4 +30,22 @@ test "a coat can go on one kind of part, or on a patch" {
   expect panel.coats_at(50, 25) == [0, 2]
   expect panel.coats_at(20, 65) == [0, 3]
   expect panel.coats_at(20, 75) == [0, 3, 4]
+}
+
+// The share of the chosen pixels that pass a test.
+fn Panel.share(self, among: fn(Int) -> Bool, passes: fn(Int) -> Bool) -> F64 {
+  chosen = List.filled_by(@frame.pixel_count(), index => index).filter(index => among(index))
+  F64(chosen.count(index => passes(index))) / F64(chosen.size)
+}
+
+test "paint chips at edges far more than on the flat" {
+  panel = aged("""
+    panel 120 80 detail 1 seed {each(1, 2, 3)}
+    bolts 3 16 row 20 40 100 40
+    paint grey #888888
+    years 8 dry
+    """)
+  on_edges = panel.share(i => panel.edges.values[i] > 0.8, i => panel.paintwork.pixels[i].is_bare())
+  on_flat = panel.share(i => panel.edges.values[i] == 0, i => panel.paintwork.pixels[i].is_bare())
+  expect on_edges > 0.2 and on_flat < 0.04
 }

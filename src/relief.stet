@@ -14,7 +14,7 @@ pub fn Relief.new(description: Description) -> Relief {
     parts: List.filled(frame.pixel_count(), Part.sheet),
   }
 
-  noise = Noise.new(description.seed)
+  noise = Noise.new(description.seed).of(:fittings)
   for fitting in description.fittings { relief.add(fitting, noise) }
   relief
 }

@@ -1,0 +1,33 @@
+// All the paint on a panel.
+import ./coats { CoatNumber, Coats, Film }
+import ./description { Paint }
+
+pub data Applied { paint: Paint, at_age: Int }
+
+pub type Paintwork {
+  pub readonly applied: List<Applied>,  // by coat number
+  pub readonly pixels: List<Coats>,
+}
+
+pub fn Paintwork.bare(pixel_count: Size) -> Paintwork {
+  Paintwork { applied: [], pixels: List.filled(pixel_count, Coats.bare()) }
+}
+
+// `grips` has the new coat's grip on each pixel, or none where the brush doesn't go.
+pub fn Paintwork.apply(edit self, applied: Applied, grips: [u32?]) {
+  require grips.size == @pixels.size
+
+  coat = CoatNumber(@applied.size)
+  @applied.push(applied)
+  for index in 0..@pixels.size {
+    if grips[index] is some(grip) { @pixels[index].cover(Film { coat, grip }) }
+  }
+}
+
+pub fn Paintwork.wear_at(edit self, index: Int, amount: u32) { @pixels[index].wear(amount) }
+
+pub fn Paintwork.wear_all(edit self, amounts: [u32]) {
+  require amounts.size == @pixels.size
+
+  @pixels.parallel_each((index, edit coats) => coats.wear(amounts[index]))
+}
