@@ -6,6 +6,7 @@ pub data Description {
   frame: Frame,
   seed: u32 = 1,
   fittings: List<Fitting> = [],
+  shelters: List<Shelter> = [],
   jobs: List<Job> = [],
   spells: List<Spell> = [],
 }
@@ -18,6 +19,9 @@ pub type Fitting =
   | plate(center: Vec2, size: Vec2, lines: List<Text>)
   | seam(from: Vec2, to: Vec2)
   | weld(from: Vec2, to: Vec2)
+
+// A rectangle that no rain lands on, though water can still run into it.
+pub data Shelter { center: Vec2, size: Vec2 }
 
 // Work that's done on the panel when it's `age` years old.
 pub data Job { age: Int, work: Work }
@@ -42,3 +46,9 @@ pub table Climate | rainfall: F32 {
 }
 
 pub fn Description.last_age(self) -> Int { @spells.last()?.ends_at_age else 0 }
+
+// The weather in the year that starts at this age.
+pub fn Description.climate_at(self, age: Int) -> Climate {
+  spell = @spells.first_where(spell => age < spell.ends_at_age) else panic("the history has ended")
+  spell.climate
+}

@@ -7,6 +7,7 @@ import ./field { Field }
 import ./frame { Frame }
 import ./noise { Noise }
 import ./paintwork { Applied, Paintwork }
+import ./rain { Terrain }
 import ./relief { Relief }
 
 pub type Panel {
@@ -14,19 +15,24 @@ pub type Panel {
   pub readonly noise: Noise,
   pub readonly relief: Relief,
   pub readonly edges: Field,
+  terrain: Terrain,
   pub readonly age: Int = 0,
   pub readonly paintwork: Paintwork,
+  pub readonly moisture: List<u16>,  // in the year just past
 }
 
 // Returns the panel at age 0, with its first coats on.
 pub fn Panel.new(description: Description) -> Panel {
   frame = description.frame
   relief = Relief.new(description)
+  noise = Noise.new(description.seed)
   var panel = Panel {
     frame,
-    noise: Noise.new(description.seed),
+    noise,
     edges: chipping.edges(relief.heights),
+    terrain: Terrain.new(relief.heights, description.shelters, noise.of(:channels)),
     relief,
+    moisture: List.filled(frame.pixel_count(), u16(0)),
     paintwork: Paintwork.bare(frame.pixel_count()),
   }
 
@@ -36,6 +42,7 @@ pub fn Panel.new(description: Description) -> Panel {
 
 pub fn Panel.pass_year(edit self, description: Description) {
   @chip()
+  @rain(description.climate_at(@age).rainfall)
   @age += 1
   @do_jobs(description)
 }
@@ -46,6 +53,15 @@ fn Panel.chip(edit self) {
   @paintwork.wear_all(parallel.map(@edges.values, edge => {
     chipping.wear_units(chipping.yearly_weathering(edge))
   }))
+}
+
+fn Panel.rain(edit self, rainfall: F32) {
+  var trickles = List.filled(@frame.pixel_count(), u32(0))
+  @terrain.rain(rainfall, @noise.of(:rain).variant(@age), route => {
+    for spot in route.spots { trickles[@frame.index(spot)] += 1 }
+  })
+
+  @moisture = @terrain.moisture(rainfall, trickles)
 }
 
 fn Panel.do_jobs(edit self, description: Description) {

@@ -1,7 +1,7 @@
 // Reads a description from its text. README.md gives the format.
 import math { tau }
 import shading { Rgb, Vec2, direction, srgb, vec2 }
-import ./description { Area, Climate, Description, Fitting, Job, Paint, Part, Spell }
+import ./description { Area, Climate, Description, Fitting, Job, Paint, Part, Shelter, Spell }
 import ./frame { Frame, Side, max_pixels }
 import ./lettering
 import ./line { Line, Mistake }
@@ -69,7 +69,15 @@ fn read_statement(edit line: Line, edit description: Description) {
     "years" => description.spells.push(read_spell(edit line, age))
     "panel" => fail line.mistake("there's already a 'panel' line")
     other => {
-      description.fittings.append(read_fittings(edit line, other))
+      if other == "shelter" {
+        description.shelters.push(Shelter {
+          center: read_point(edit line),
+          size: read_extent(edit line),
+        })
+      } else {
+        description.fittings.append(read_fittings(edit line, other))
+      }
+
       if age > 0 or not description.jobs.is_empty() {
         fail line.mistake("'{other}' has to come before the paint and the years")
       }
@@ -97,7 +105,7 @@ fn read_fittings(edit line: Line, statement: Str) -> List<Fitting> {
 
 fn read_plate(edit line: Line) -> Fitting {
   center = read_point(edit line)
-  size = vec2(read_size(edit line), read_size(edit line))
+  size = read_extent(edit line)
   var lines = List<Text>()
   while not line.is_finished() {
     text = line.word("lettering")
@@ -139,6 +147,8 @@ fn read_point(edit line: Line) -> Vec2 {
 
 fn read_size(edit line: Line) -> F32 { line.decimal("a size", 1, max_length) }
 
+fn read_extent(edit line: Line) -> Vec2 { vec2(read_size(edit line), read_size(edit line)) }
+
 fn read_paint(edit line: Line) -> Paint {
   name = line.read<Text>("a name made of letters, digits, - and _", parse_name)
   color = line.read<Rgb>("a color such as #8a3324", parse_color)
@@ -147,9 +157,7 @@ fn read_paint(edit line: Line) -> Paint {
 
 fn read_area(edit line: Line) -> Area {
   if not line.eat("on") { return :everywhere }
-  if line.eat("patch") {
-    return :patch(read_point(edit line), vec2(read_size(edit line), read_size(edit line)))
-  }
+  if line.eat("patch") { return :patch(read_point(edit line), read_extent(edit line)) }
 
   :on(line.read<Part>("sheet, bolts, flanges, plates, letters or patch", Part.from_name))
 }

@@ -18,6 +18,7 @@ test "jobs are dated by the years before them" {
   expect description.jobs.map(job => job.age) == [0, 15]
   expect description.spells
     == [Spell { ends_at_age: 12, climate: :wet }, Spell { ends_at_age: 15, climate: :dry }]
+  expect [0, 11, 12, 14].map(age => description.climate_at(age)) == [:wet, :wet, :dry, :dry]
 }
 
 test "a mistake in the panel line is explained" {
