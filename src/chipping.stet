@@ -6,6 +6,7 @@ import ./field { Field }
 import ./frame { Frame }
 import ./noise { Noise }
 import ./paintwork { Paintwork }
+import ./rust { Depth }
 
 const units_per_year: F32 = 1000
 
@@ -24,15 +25,35 @@ pub fn edges(heights: Field) -> Field {
 // Every coat is weak where the steel was badly prepared, and has weak spots of its own too. It
 // holds about evenly within a flake, so it comes off in pieces.
 pub fn grip(steel: Noise, coat: Noise, point: Vec2) -> u32 {
-  ragged = point + vec2(coat.rough(point / 3, 2), steel.rough(point / 3, 2)) * 0.9
-  flake = coat.nearest_site(ragged / 3.4) * 3.4
-  preparation = steel.rough(flake.over(vec2(70, 95)), 5)
-  flaws = coat.rough(flake / 22, 3) * 0.7 + (coat.white(flake * 9) - 0.5) * 0.5
-  wear_units((preparation * 0.9 + flaws).exp() * 72)
+  flake = flake_center(coat, point)
+  flaws = coat.rough(flake / 22, 3) * 0.8 + (coat.white(flake * 9) - 0.5) * 0.7
+  wear_units((preparation(steel, flake) * 0.8 + flaws).exp() * 64)
 }
 
-// Paint draws back from an edge as it dries, and an edge takes more rubbing.
-pub fn yearly_weathering(edge: F32) -> F32 { 1 + edge * edge * 11 }
+// How well the steel was cleaned before it was painted, mostly from -1 to 1.
+fn preparation(steel: Noise, point: Vec2) -> F32 { steel.rough(point.over(vec2(70, 95)), 5) }
+
+// Paint cracks into ragged flakes. Returns the middle of the one that a point is in.
+pub fn flake_center(noise: Noise, point: Vec2) -> Vec2 {
+  ragged = point + vec2(noise.rough(point / 3, 2), noise.variant(7).rough(point / 3, 2)) * 0.8
+  noise.nearest_site(ragged / 3.2) * 3.2
+}
+
+// Paint draws back from an edge as it dries, and an edge takes more rubbing. Rust swells, and
+// pushes off the paint above it.
+pub fn yearly_wear(edge: F32, moisture: u16, rust: Depth) -> u32 {
+  weather = 0.6 + F32(moisture) / 250
+  swelling = smoothstep(0, 800, F32(rust)) * (14 + F32(moisture) * 0.16)
+  wear_units(weather + edge * edge * 11 + swelling)
+}
+
+// How fast rust creeps under the paint here in a wet year, in millimetres. It varies so widely
+// that rust spreads in lobes, and leaves islands of sound paint.
+pub fn creep_speed(steel: Noise, point: Vec2) -> F32 {
+  (
+    steel.rough(point.over(vec2(70, 95)), 5) * -1.5 + steel.variant(9).rough(point / 7, 3) * 1.1
+  ).exp() * 0.24
+}
 
 // Gives the panel a year's knocks and scratches. Most of them land on edges.
 pub fn knock(edit paintwork: Paintwork, edges: Field, noise: Noise, edit rng: Rng) {

@@ -9,6 +9,10 @@ import ./noise { Noise }
 import ./paintwork { Applied, Paintwork }
 import ./rain { Terrain }
 import ./relief { Relief }
+import ./rust { Rust }
+
+// The farthest that rust creeps in a year, in millimetres.
+const max_creep: F32 = 1.5
 
 pub type Panel {
   pub readonly frame: Frame,
@@ -16,8 +20,10 @@ pub type Panel {
   pub readonly relief: Relief,
   pub readonly edges: Field,
   terrain: Terrain,
+  creep_speeds: Field,
   pub readonly age: Int = 0,
   pub readonly paintwork: Paintwork,
+  pub readonly rust: Rust,
   pub readonly moisture: List<u16>,  // in the year just past
 }
 
@@ -32,6 +38,10 @@ pub fn Panel.new(description: Description) -> Panel {
     edges: chipping.edges(relief.heights),
     terrain: Terrain.new(relief.heights, description.shelters, noise.of(:channels)),
     relief,
+    creep_speeds: Field.of(frame, index => {
+      chipping.creep_speed(noise.of(:preparation), frame.point(index))
+    }),
+    rust: Rust.none_yet(frame.pixel_count()),
     moisture: List.filled(frame.pixel_count(), u16(0)),
     paintwork: Paintwork.bare(frame.pixel_count()),
   }
@@ -43,6 +53,8 @@ pub fn Panel.new(description: Description) -> Panel {
 pub fn Panel.pass_year(edit self, description: Description) {
   @chip()
   @rain(description.climate_at(@age).rainfall)
+  @rust.corrode(@paintwork.pixels, @moisture)
+  @creep()
   @age += 1
   @do_jobs(description)
 }
@@ -50,8 +62,8 @@ pub fn Panel.pass_year(edit self, description: Description) {
 fn Panel.chip(edit self) {
   var rng = @noise.of(:knocks).variant(@age).rng()
   chipping.knock(edit @paintwork, @edges, @noise.of(:knocks), edit rng)
-  @paintwork.wear_all(parallel.map(@edges.values, edge => {
-    chipping.wear_units(chipping.yearly_weathering(edge))
+  @paintwork.wear_all(parallel.filled_by(@frame.pixel_count(), index => {
+    chipping.yearly_wear(@edges.values[index], @moisture[index], @rust.depths[index])
   }))
 }
 
@@ -62,6 +74,18 @@ fn Panel.rain(edit self, rainfall: F32) {
   })
 
   @moisture = @terrain.moisture(rainfall, trickles)
+}
+
+// Rust advances a pixel at a time, so a finer picture takes more passes to go as far.
+fn Panel.creep(edit self) {
+  passes = (max_creep * @frame.pixels_per_mm).ceil().to_int() else panic("the detail is finite")
+  for pass in 0..passes {
+    luck = @noise.of(:creep).variant(@age).variant(pass)
+    @rust.creep(@frame, @moisture, index => {
+      distance = min(@creep_speeds.values[index] * F32(@moisture[index]) / 100, max_creep)
+      luck.variant(index).white(vec2(0, 0)) < distance * @frame.pixels_per_mm / F32(passes)
+    })
+  }
 }
 
 fn Panel.do_jobs(edit self, description: Description) {

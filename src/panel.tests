@@ -49,3 +49,24 @@ test "paint chips at edges far more than on the flat" {
   on_flat = panel.share(i => panel.edges.values[i] == 0, i => panel.paintwork.pixels[i].is_bare())
   expect on_edges > 0.2 and on_flat < 0.04
 }
+
+const bolted = "panel 120 80 detail 1\nbolts 3 16 row 20 25 100 25\n"
+
+test "without rain, paint chips but nothing rusts" {
+  panel = aged("{bolted}paint grey #888888\nyears 40 dry")
+  expect panel.paintwork.pixels.any(coats => coats.is_bare())
+  expect panel.rust.depths.all(depth => depth == 0)
+}
+
+test "bare steel rusts in the rain, but not under a shelter" {
+  panel = aged("panel 60 100 detail 1\nshelter 30 20 60 40\nyears 5 wet")
+  for index, depth in panel.rust.depths { expect (depth > 0) == (panel.frame.spot(index).y >= 40) }
+}
+
+test "rust creeps under the paint, and then pushes it off" {
+  wet = aged("{bolted}paint grey #888888\nyears 30 wet")
+  dry = aged("{bolted}paint grey #888888\nyears 30 dry")
+  expect wet.share(i => wet.rust.depths[i] > 0, i => not wet.paintwork.pixels[i].is_bare()) > 0.1
+  expect wet.paintwork.pixels.count(coats => coats.is_bare())
+    > dry.paintwork.pixels.count(coats => coats.is_bare()) * 3 / 2
+}

@@ -1,5 +1,5 @@
 // Draws a panel.
-import shading { Rgb, Vec2, gray, mix, srgb, vec2 }
+import shading { Rgb, Vec2, gray, mix, rgb, smoothstep, srgb, vec2 }
 import ./field { Field }
 import ./light { Lighting, Material }
 import ./noise { Noise }
@@ -21,7 +21,30 @@ fn height(panel: Panel, noise: Noise, index: Int) -> F32 {
   coats = panel.paintwork.pixels[index]
   dents = noise.smooth(point / 85) * 0.7 + noise.smooth(point / 2.2) * 0.014
   brush_marks = if coats.top() is some(coat) { brush_marks(noise.variant(coat), point) } else { 0 }
-  panel.relief.heights.values[index] + dents + F32(coats.films.size) * coat_thickness + brush_marks
+  paint = F32(coats.films.size) * coat_thickness + brush_marks
+  rust = swelling(F32(panel.rust.depths[index]), coats.is_bare(), noise, point)
+  panel.relief.heights.values[index] + dents + paint + rust
+}
+
+// Rust lifts paint in blisters. In the open, it grows pits and then plates of scale.
+fn swelling(depth: F32, is_bare: Bool, noise: Noise, point: Vec2) -> F32 {
+  if depth == 0 { return 0 }
+
+  pits = noise.rough(point / 2.2, 3) * smoothstep(0, 1200, depth)
+  if is_bare { return pits * 0.16 + scale(depth, noise, point) * 0.22 }
+
+  from_site = (noise.nearest_site(point / 3) - point / 3).length()
+  blister = smoothstep(0.55, 0, from_site) * smoothstep(0, 120, depth)
+  blister * 0.2 + smoothstep(0, 450, depth) * 0.22 + pits * 0.1
+}
+
+// Is 1 where old rust has formed a dark crust, and 0 where it's young or the crust has fallen off.
+fn scale(depth: F32, noise: Noise, point: Vec2) -> F32 {
+  smoothstep(
+    -0.06,
+    0.06,
+    noise.variant(-1).rough(point / 11, 5) - 1 + smoothstep(0, 2600, depth) * 1.15,
+  )
 }
 
 fn brush_marks(noise: Noise, point: Vec2) -> F32 {
@@ -31,8 +54,24 @@ fn brush_marks(noise: Noise, point: Vec2) -> F32 {
 
 fn material(panel: Panel, noise: Noise, index: Int) -> Material {
   point = panel.frame.point(index)
-  coat = panel.paintwork.pixels[index].top() else return steel(noise, point)
-  paint(panel.paintwork.applied[Int(coat)], panel.age, noise.variant(coat), point)
+  depth = F32(panel.rust.depths[index])
+  coat = panel.paintwork.pixels[index].top()
+    else return if depth > 0 { rust(depth, noise, point) } else { steel(noise, point) }
+  sound = paint(panel.paintwork.applied[Int(coat)], panel.age, noise.variant(coat), point)
+  sound
+}
+
+// Rust starts as a bright orange bloom on the steel, and darkens through brown to purple-black.
+fn rust(depth: F32, noise: Noise, point: Vec2) -> Material {
+  grain = noise.variant(-2).rough(point / 1.1, 2)
+  maturity =
+    smoothstep(-400, 2400, depth) + noise.variant(-3).rough(point / 13, 5) * 0.36 + grain * 0.17
+  color = srgb(0xbf6a24)
+    .mix(srgb(0x8c431d), smoothstep(0, 0.45, maturity))
+    .mix(srgb(0x5a2e1d), smoothstep(0.4, 1.1, maturity))
+    .mix(srgb(0x3a2723), scale(depth, noise, point) * 0.6)
+  bloom = smoothstep(-60, 110, depth + grain * 50)
+  Material { color: steel(noise, point).color.mix(color * (1 + grain * 0.25), bloom), gloss: 0.04 }
 }
 
 fn steel(noise: Noise, point: Vec2) -> Material {
