@@ -7,7 +7,16 @@ pub type Noise { key: u64 }
 pub fn Noise.new(seed: u32) -> Noise { Noise { key: scramble(u64(seed) + 1) } }
 
 // Each use has its own pattern, so that one doesn't echo another.
-pub type Purpose = fittings | preparation | coats | knocks | texture | channels | rain | creep
+pub type Purpose =
+  | fittings
+  | preparation
+  | coats
+  | knocks
+  | texture
+  | channels
+  | rain
+  | creep
+  | stains
 
 pub fn Noise.of(self, purpose: Purpose) -> Noise { @variant(Int(purpose)) }
 

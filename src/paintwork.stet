@@ -1,4 +1,5 @@
 // All the paint on a panel.
+import parallel
 import ./coats { CoatNumber, Coats, Film }
 import ./description { Paint }
 
@@ -12,6 +13,9 @@ pub type Paintwork {
 pub fn Paintwork.bare(pixel_count: Size) -> Paintwork {
   Paintwork { applied: [], pixels: List.filled(pixel_count, Coats.bare()) }
 }
+
+// The coat that can be seen on each pixel.
+pub fn Paintwork.tops(self) -> List<CoatNumber?> { parallel.map(@pixels, coats => coats.top()) }
 
 // `grips` has the new coat's grip on each pixel, or none where the brush doesn't go.
 pub fn Paintwork.apply(edit self, applied: Applied, grips: [u32?]) {

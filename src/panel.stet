@@ -2,6 +2,7 @@
 import parallel
 import shading { vec2 }
 import ./chipping
+import ./coats { CoatNumber }
 import ./description { Area, Description, Paint }
 import ./field { Field }
 import ./frame { Frame }
@@ -10,6 +11,7 @@ import ./paintwork { Applied, Paintwork }
 import ./rain { Terrain }
 import ./relief { Relief }
 import ./rust { Rust }
+import ./stains { Rates, Stains, supply }
 
 // The farthest that rust creeps in a year, in millimetres.
 const max_creep: F32 = 1.5
@@ -24,6 +26,7 @@ pub type Panel {
   pub readonly age: Int = 0,
   pub readonly paintwork: Paintwork,
   pub readonly rust: Rust,
+  pub readonly stains: Stains,
   pub readonly moisture: List<u16>,  // in the year just past
 }
 
@@ -41,6 +44,7 @@ pub fn Panel.new(description: Description) -> Panel {
     creep_speeds: Field.of(frame, index => {
       chipping.creep_speed(noise.of(:preparation), frame.point(index))
     }),
+    stains: Stains.none_yet(frame.pixel_count()),
     rust: Rust.none_yet(frame.pixel_count()),
     moisture: List.filled(frame.pixel_count(), u16(0)),
     paintwork: Paintwork.bare(frame.pixel_count()),
@@ -51,7 +55,9 @@ pub fn Panel.new(description: Description) -> Panel {
 }
 
 pub fn Panel.pass_year(edit self, description: Description) {
+  before_chipping = @paintwork.tops()
   @chip()
+  @freshen(before_chipping)
   @rain(description.climate_at(@age).rainfall)
   @rust.corrode(@paintwork.pixels, @moisture)
   @creep()
@@ -68,9 +74,16 @@ fn Panel.chip(edit self) {
 }
 
 fn Panel.rain(edit self, rainfall: F32) {
+  supplies = parallel.filled_by(@frame.pixel_count(), index => {
+    supply(@rust.depths[index], @paintwork.pixels[index])
+  })
+
+  @stains.fade()
   var trickles = List.filled(@frame.pixel_count(), u32(0))
+  var rng = @noise.of(:stains).variant(@age).rng()
   @terrain.rain(rainfall, @noise.of(:rain).variant(@age), route => {
     for spot in route.spots { trickles[@frame.index(spot)] += 1 }
+    @stains.wash(@frame, route, supplies, Rates.random(@frame, edit rng))
   })
 
   @moisture = @terrain.moisture(rainfall, trickles)
@@ -88,12 +101,23 @@ fn Panel.creep(edit self) {
   }
 }
 
+// A surface that has just been painted or uncovered is clean.
+fn Panel.freshen(edit self, tops_before: [CoatNumber?]) {
+  for index, top in @paintwork.tops() {
+    if top != tops_before[index] { @stains.clear_at(index) }
+  }
+}
+
 fn Panel.do_jobs(edit self, description: Description) {
   for job in description.jobs {
     if job.age != @age { continue }
+
+    before = @paintwork.tops()
     match job.work {
       :paint(paint) => @paint(paint)
     }
+
+    @freshen(before)
   }
 }
 

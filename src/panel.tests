@@ -70,3 +70,23 @@ test "rust creeps under the paint, and then pushes it off" {
   expect wet.paintwork.pixels.count(coats => coats.is_bare())
     > dry.paintwork.pixels.count(coats => coats.is_bare()) * 3 / 2
 }
+
+test "a rusty bolt stains the paint below it more than the paint above or beside it" {
+  panel = aged("{bolted}paint grey #888888\nyears 15 wet")
+  below = panel.stain_in(54, 42, 12)
+  expect below > panel.stain_in(54, 0, 12) * 10 and below > panel.stain_in(34, 42, 12) * 3
+}
+
+fn Panel.stain_in(self, left: Int, top: Int, side: Int) -> Int {
+  List
+    .filled_by(side * side, k => Spot { x: left + k % side, y: top + k / side })
+    .sum(spot => Int(@stains.amounts[@frame.index(spot)]))
+}
+
+test "fresh paint hides the stains, but the rust is still under it" {
+  before = aged("{bolted}paint grey #888888\nyears 15 wet")
+  after = aged("{bolted}paint grey #888888\nyears 15 wet\npaint white #eeeeee")
+  expect before.stains.amounts.any(amount => amount > 0)
+  expect after.stains.amounts.all(amount => amount == 0)
+  expect after.rust.depths == before.rust.depths
+}

@@ -1,5 +1,5 @@
 // Draws a panel.
-import shading { Rgb, Vec2, gray, mix, rgb, smoothstep, srgb, vec2 }
+import shading { Rgb, Vec2, gray, mix, rgb, saturate, smoothstep, srgb, vec2 }
 import ./field { Field }
 import ./light { Lighting, Material }
 import ./noise { Noise }
@@ -54,11 +54,33 @@ fn brush_marks(noise: Noise, point: Vec2) -> F32 {
 
 fn material(panel: Panel, noise: Noise, index: Int) -> Material {
   point = panel.frame.point(index)
+  stain = stain_strength(panel, index) * (1 + noise.variant(-4).rough(point / 2.5, 3) * 0.15)
+  is_bare = panel.paintwork.pixels[index].is_bare()
+  stained(clean_material(panel, noise, index), if is_bare { stain * 0.3 } else { stain })
+}
+
+// Goes from 0, for no stain, toward 1.
+fn stain_strength(panel: Panel, index: Int) -> F32 {
+  amount = F32(panel.stains.amounts[index])
+  amount / (amount + 30_000)
+}
+
+// A thin stain is a yellow glaze. A thick one hides what's under it, and is red-brown.
+fn stained(material: Material, strength: F32) -> Material {
+  glaze = rgb(0.3, 1.5, 3.6).map(absorption => (-absorption * strength).exp())
+  crust = srgb(0xb06a2c).mix(srgb(0x5e2f1a), smoothstep(0.35, 0.95, strength))
+  Material {
+    color: (material.color * glaze).mix(crust, smoothstep(0, 0.9, strength) * 0.85),
+    gloss: material.gloss * (1 - saturate(strength)),
+  }
+}
+
+fn clean_material(panel: Panel, noise: Noise, index: Int) -> Material {
+  point = panel.frame.point(index)
   depth = F32(panel.rust.depths[index])
   coat = panel.paintwork.pixels[index].top()
     else return if depth > 0 { rust(depth, noise, point) } else { steel(noise, point) }
-  sound = paint(panel.paintwork.applied[Int(coat)], panel.age, noise.variant(coat), point)
-  sound
+  paint(panel.paintwork.applied[Int(coat)], panel.age, noise.variant(coat), point)
 }
 
 // Rust starts as a bright orange bloom on the steel, and darkens through brown to purple-black.

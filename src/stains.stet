@@ -1,0 +1,56 @@
+// Rust that water has carried down the panel and left on its surface.
+import random { Rng }
+import ./coats { Coats }
+import ./frame { Frame }
+import ./route { Route }
+import ./rust { Depth }
+
+pub type Stains { pub readonly amounts: List<u32> }
+
+pub fn Stains.none_yet(pixel_count: Size) -> Stains {
+  Stains { amounts: List.filled(pixel_count, u32(0)) }
+}
+
+// What a trickle exchanges with each pixel that it crosses, in 65,536ths.
+pub data Rates {
+  dissolving: u16,  // of the difference between its load and what the rust there could give it
+  settling: u16,    // of its load
+}
+
+// A trickle takes up rust within a few millimetres. Most drop it within a hand's breadth, and a
+// few carry it much farther.
+pub fn Rates.random(frame: Frame, edit rng: Rng) -> Rates {
+  reach = 18 + F32(rng.float()).powi(3) * 170
+  Rates { dissolving: rate(frame, 9), settling: rate(frame, reach) }
+}
+
+fn rate(frame: Frame, millimetres: F32) -> u16 {
+  per_pixel = 65_536 / (millimetres * frame.pixels_per_mm)
+  u16(per_pixel.to_int(0, 65_535) else panic("a pixel is at most 4 mm across"))
+}
+
+// How much rust a trickle can take up from a pixel. Paint lets a little weep through.
+pub fn supply(depth: Depth, coats: Coats) -> u16 {
+  loose = min(depth, 500)
+  if coats.is_bare() { loose * 120 } else { loose * 20 }
+}
+
+// Runs one trickle down its route. It takes up rust, and leaves some on each pixel after that.
+pub fn Stains.wash(edit self, frame: Frame, route: Route, supplies: [u16], rates: Rates) {
+  require frame.pixel_count() == @amounts.size, supplies.size == @amounts.size
+
+  var load = 0
+  for spot in route.spots {
+    index = frame.index(spot)
+    load -= load * rates.settling / 65_536
+    load += max(supplies[index] - load, 0) * rates.dissolving / 65_536
+    @amounts[index] = @amounts[index].saturating_add(u32(load / 64))
+  }
+}
+
+// Sun and rain take away a share of every stain each year.
+pub fn Stains.fade(edit self) {
+  for edit amount in @amounts { amount -= amount / 20 }
+}
+
+pub fn Stains.clear_at(edit self, index: Int) { @amounts[index] = 0 }
