@@ -22,5 +22,6 @@ years 4 mild
 paint blue #6f9ba3
 paint black #26282a on plates
 paint white #e6e0cc on letters
-years 20 wet
-years 12 stormy
+years 12 mild
+years 16 wet
+years 4 stormy

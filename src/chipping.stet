@@ -42,7 +42,7 @@ pub fn flake_center(noise: Noise, point: Vec2) -> Vec2 {
 // Paint draws back from an edge as it dries, and an edge takes more rubbing. Rust swells, and
 // pushes off the paint above it.
 pub fn yearly_wear(edge: F32, moisture: u16, rust: Depth) -> u32 {
-  weather = 0.6 + F32(moisture) / 250
+  weather = 0.75 + F32(moisture) / 250
   swelling = smoothstep(0, 800, F32(rust)) * (14 + F32(moisture) * 0.16)
   wear_units(weather + edge * edge * 11 + swelling)
 }
@@ -50,9 +50,7 @@ pub fn yearly_wear(edge: F32, moisture: u16, rust: Depth) -> u32 {
 // How fast rust creeps under the paint here in a wet year, in millimetres. It varies so widely
 // that rust spreads in lobes, and leaves islands of sound paint.
 pub fn creep_speed(steel: Noise, point: Vec2) -> F32 {
-  (
-    steel.rough(point.over(vec2(70, 95)), 5) * -1.5 + steel.variant(9).rough(point / 7, 3) * 1.1
-  ).exp() * 0.24
+  (steel.variant(9).rough(point / 7, 3) * 1.3 - preparation(steel, point) * 1.5).exp() * 0.13
 }
 
 // Gives the panel a year's knocks and scratches. Most of them land on edges.
@@ -61,9 +59,9 @@ pub fn knock(edit paintwork: Paintwork, edges: Field, noise: Noise, edit rng: Rn
   size = frame.size()
   for _ in 0..times(size.x * size.y / 900, edit rng) {
     point = size.times(vec2(F32(rng.float()), F32(rng.float())))
-    radius = 0.5 + F32(rng.float()).powi(5) * 4
+    radius = 0.4 + F32(rng.float()).powi(7) * 4
     traffic = smoothstep(0, 0.9, noise.rough(point / 110, 3))
-    likelihood = 0.006 + traffic * 0.07 + edges.values[frame.index_at(point)] * 0.7
+    likelihood = 0.015 + traffic * 0.3 + edges.values[frame.index_at(point)] * 0.7
     if rng.chance(likelihood) { chip(edit paintwork, frame, noise, point, radius) }
   }
 

@@ -23,6 +23,7 @@ pub type Panel {
   pub readonly edges: Field,
   terrain: Terrain,
   creep_speeds: Field,
+  flake_centers: List<Int>,  // for each pixel, the one at the middle of its flake
   pub readonly age: Int = 0,
   pub readonly paintwork: Paintwork,
   pub readonly rust: Rust,
@@ -43,6 +44,9 @@ pub fn Panel.new(description: Description) -> Panel {
     relief,
     creep_speeds: Field.of(frame, index => {
       chipping.creep_speed(noise.of(:preparation), frame.point(index))
+    }),
+    flake_centers: parallel.filled_by(frame.pixel_count(), index => {
+      frame.index_at(chipping.flake_center(noise.of(:preparation), frame.point(index)))
     }),
     stains: Stains.none_yet(frame.pixel_count()),
     rust: Rust.none_yet(frame.pixel_count()),
@@ -69,7 +73,9 @@ fn Panel.chip(edit self) {
   var rng = @noise.of(:knocks).variant(@age).rng()
   chipping.knock(edit @paintwork, @edges, @noise.of(:knocks), edit rng)
   @paintwork.wear_all(parallel.filled_by(@frame.pixel_count(), index => {
-    chipping.yearly_wear(@edges.values[index], @moisture[index], @rust.depths[index])
+    // Rust lifts a whole flake once it has reached the middle.
+    center = @flake_centers[index]
+    chipping.yearly_wear(@edges.values[index], @moisture[center], @rust.depths[center])
   }))
 }
 

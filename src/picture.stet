@@ -56,7 +56,7 @@ fn material(panel: Panel, noise: Noise, index: Int) -> Material {
   point = panel.frame.point(index)
   stain = stain_strength(panel, index) * (1 + noise.variant(-4).rough(point / 2.5, 3) * 0.15)
   is_bare = panel.paintwork.pixels[index].is_bare()
-  stained(clean_material(panel, noise, index), if is_bare { stain * 0.3 } else { stain })
+  stained(clean_material(panel, noise, index), if is_bare { stain * 0.18 } else { stain })
 }
 
 // Goes from 0, for no stain, toward 1.
@@ -68,7 +68,7 @@ fn stain_strength(panel: Panel, index: Int) -> F32 {
 // A thin stain is a yellow glaze. A thick one hides what's under it, and is red-brown.
 fn stained(material: Material, strength: F32) -> Material {
   glaze = rgb(0.3, 1.5, 3.6).map(absorption => (-absorption * strength).exp())
-  crust = srgb(0xb06a2c).mix(srgb(0x5e2f1a), smoothstep(0.35, 0.95, strength))
+  crust = srgb(0xa8642e).mix(srgb(0x5e2f1a), smoothstep(0.35, 0.95, strength))
   Material {
     color: (material.color * glaze).mix(crust, smoothstep(0, 0.9, strength) * 0.85),
     gloss: material.gloss * (1 - saturate(strength)),
@@ -80,7 +80,12 @@ fn clean_material(panel: Panel, noise: Noise, index: Int) -> Material {
   depth = F32(panel.rust.depths[index])
   coat = panel.paintwork.pixels[index].top()
     else return if depth > 0 { rust(depth, noise, point) } else { steel(noise, point) }
-  paint(panel.paintwork.applied[Int(coat)], panel.age, noise.variant(coat), point)
+  applied = panel.paintwork.applied[Int(coat)]
+
+  // Rust slowly bleeds through the paint that lies on it.
+  bleeding = smoothstep(-60, 700, depth) * smoothstep(0, 8, F32(panel.age - applied.at_age))
+  sound = paint(applied, panel.age, noise.variant(coat), point)
+  if depth > 0 { stained(sound, bleeding * 0.5) } else { sound }
 }
 
 // Rust starts as a bright orange bloom on the steel, and darkens through brown to purple-black.
@@ -88,10 +93,10 @@ fn rust(depth: F32, noise: Noise, point: Vec2) -> Material {
   grain = noise.variant(-2).rough(point / 1.1, 2)
   maturity =
     smoothstep(-400, 2400, depth) + noise.variant(-3).rough(point / 13, 5) * 0.36 + grain * 0.17
-  color = srgb(0xbf6a24)
-    .mix(srgb(0x8c431d), smoothstep(0, 0.45, maturity))
-    .mix(srgb(0x5a2e1d), smoothstep(0.4, 1.1, maturity))
-    .mix(srgb(0x3a2723), scale(depth, noise, point) * 0.6)
+  color = srgb(0xad6630)
+    .mix(srgb(0x804527), smoothstep(0, 0.45, maturity))
+    .mix(srgb(0x553225), smoothstep(0.4, 1.1, maturity))
+    .mix(srgb(0x362a29), scale(depth, noise, point) * 0.6)
   bloom = smoothstep(-60, 110, depth + grain * 50)
   Material { color: steel(noise, point).color.mix(color * (1 + grain * 0.25), bloom), gloss: 0.04 }
 }

@@ -50,7 +50,7 @@ fn exposure(shelters: [Shelter], point: Vec2) -> F32 {
 // edge it gathers at drip points, and on the open sheet it keeps to faint channels.
 fn drift(slope: Vec2, noise: Noise, point: Vec2) -> F32 {
   channels =
-    noise.smooth(point.over(vec2(6, 110))) * 0.03 + noise.smooth(point.over(vec2(31, 260))) * 0.05
+    noise.smooth(point.over(vec2(6, 110))) * 0.05 + noise.smooth(point.over(vec2(31, 160))) * 0.08
   underside = smoothstep(0.01, 0.2, -slope.y)
   if underside == 0 { return channels }
 
@@ -92,11 +92,12 @@ pub fn Terrain.trace(self, start: Spot, length: F32, edit rng: Rng) -> Route {
   // A trickle runs only so far along a ledge before it spills over.
   patience = (35 + F32(rng.float()) * 90) * frame.pixels_per_mm
   favorite: Step = if rng.chance(0.5) { :left } else { :right }
+  clinging = 0.15 + F32(rng.float()) * 1.2  // A heavy trickle falls away from an underside sooner.
   var detour: F32 = 0, free_fall: F32 = 0
 
   for _ in 0..(length * frame.pixels_per_mm).to_int_clamped(0, frame.height - 1 - start.y) {
     lean += ((F32(rng.float()) - 0.5) * 0.06 - lean * 0.03 / frame.pixels_per_mm)
-    sway += @drift.values[frame.index(route.end())] + lean * 0.3
+    sway += @drift.values[frame.index(route.end())] * clinging + lean * 0.22
     while sway.abs() > 0.5 {
       side: Step = if sway < 0 { :left } else { :right }
       if not frame.has(route.peek(side)) { return route }
