@@ -28,6 +28,7 @@ pub type Panel {
   pub readonly paintwork: Paintwork,
   pub readonly rust: Rust,
   pub readonly stains: Stains,
+  pub readonly grime: List<u32>,     // dirt that water has left on the surface
   pub readonly moisture: List<u16>,  // in the year just past
 }
 
@@ -48,6 +49,7 @@ pub fn Panel.new(description: Description) -> Panel {
     flake_centers: parallel.filled_by(frame.pixel_count(), index => {
       frame.index_at(chipping.flake_center(noise.of(:preparation), frame.point(index)))
     }),
+    grime: List.filled(frame.pixel_count(), u32(0)),
     stains: Stains.none_yet(frame.pixel_count()),
     rust: Rust.none_yet(frame.pixel_count()),
     moisture: List.filled(frame.pixel_count(), u16(0)),
@@ -93,6 +95,7 @@ fn Panel.rain(edit self, rainfall: F32) {
   })
 
   @moisture = @terrain.moisture(rainfall, trickles)
+  for index, edit dirt in @grime { dirt = dirt - dirt / 20 + @moisture[index] }
 }
 
 // Rust advances a pixel at a time, so a finer picture takes more passes to go as far.
@@ -110,7 +113,10 @@ fn Panel.creep(edit self) {
 // A surface that has just been painted or uncovered is clean.
 fn Panel.freshen(edit self, tops_before: [CoatNumber?]) {
   for index, top in @paintwork.tops() {
-    if top != tops_before[index] { @stains.clear_at(index) }
+    if top != tops_before[index] {
+      @stains.clear_at(index)
+      @grime[index] = 0
+    }
   }
 }
 

@@ -83,10 +83,11 @@ fn Panel.stain_in(self, left: Int, top: Int, side: Int) -> Int {
     .sum(spot => Int(@stains.amounts[@frame.index(spot)]))
 }
 
-test "fresh paint hides the stains, but the rust is still under it" {
+test "fresh paint hides the stains and grime, but the rust is still under it" {
   before = aged("{bolted}paint grey #888888\nyears 15 wet")
   after = aged("{bolted}paint grey #888888\nyears 15 wet\npaint white #eeeeee")
   expect before.stains.amounts.any(amount => amount > 0)
   expect after.stains.amounts.all(amount => amount == 0)
+  expect before.grime.any(dirt => dirt > 0) and after.grime.all(dirt => dirt == 0)
   expect after.rust.depths == before.rust.depths
 }

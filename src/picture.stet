@@ -55,14 +55,26 @@ fn brush_marks(noise: Noise, point: Vec2) -> F32 {
 fn material(panel: Panel, noise: Noise, index: Int) -> Material {
   point = panel.frame.point(index)
   stain = stain_strength(panel, index) * (1 + noise.variant(-4).rough(point / 2.5, 3) * 0.15)
-  is_bare = panel.paintwork.pixels[index].is_bare()
-  stained(clean_material(panel, noise, index), if is_bare { stain * 0.18 } else { stain })
+  grime =
+    grime_strength(panel, index) * (1 + noise.variant(-5).rough(point.over(vec2(16, 40)), 6) * 0.6)
+  dirtied(stained(clean_material(panel, noise, index), stain), grime)
 }
 
-// Goes from 0, for no stain, toward 1.
-fn stain_strength(panel: Panel, index: Int) -> F32 {
+// How strongly a stain shows, from 0 toward 1. It shows little on bare steel or open rust.
+pub fn stain_strength(panel: Panel, index: Int) -> F32 {
   amount = F32(panel.stains.amounts[index])
-  amount / (amount + 30_000)
+  amount / (amount + 34_000) * if panel.paintwork.pixels[index].is_bare() { 0.18 } else { 1 }
+}
+
+// How strongly grime shows, from 0 toward 1.
+pub fn grime_strength(panel: Panel, index: Int) -> F32 {
+  squared = F32(panel.grime[index]).powi(2)
+  squared / (squared + 7_000_000)
+}
+
+fn dirtied(material: Material, strength: F32) -> Material {
+  soot = rgb(1.05, 1.15, 1.35).map(absorption => (-absorption * strength).exp())
+  Material { ..material, color: material.color * soot }
 }
 
 // A thin stain is a yellow glaze. A thick one hides what's under it, and is red-brown.
