@@ -7,7 +7,7 @@ pub data Description {
   seed: u32 = 1,
   fittings: List<Fitting> = [],
   shelters: List<Shelter> = [],
-  jobs: List<Job> = [],
+  paints: List<Paint> = [],
   spells: List<Spell> = [],
 }
 
@@ -23,12 +23,8 @@ pub type Fitting =
 // A rectangle that no rain lands on, though water can still run into it.
 pub data Shelter { center: Vec2, size: Vec2 }
 
-// Work that's done on the panel when it's `age` years old.
-pub data Job { age: Int, work: Work }
-
-pub type Work = paint(Paint)
-
-pub data Paint { name: Text, color: Rgb, area: Area }
+// A coat that goes on when the panel is `at_age` years old.
+pub data Paint { name: Text, color: Rgb, area: Area, at_age: Int }
 
 pub type Area = everywhere | on(Part) | patch(center: Vec2, size: Vec2)
 

@@ -3,10 +3,8 @@ import parallel
 import ./coats { CoatNumber, Coats, Film }
 import ./description { Paint }
 
-pub data Applied { paint: Paint, at_age: Int }
-
 pub type Paintwork {
-  pub readonly applied: List<Applied>,  // by coat number
+  pub readonly applied: List<Paint>,  // by coat number
   pub readonly pixels: List<Coats>,
 }
 
@@ -18,11 +16,11 @@ pub fn Paintwork.bare(pixel_count: Size) -> Paintwork {
 pub fn Paintwork.tops(self) -> List<CoatNumber?> { parallel.map(@pixels, coats => coats.top()) }
 
 // `grips` has the new coat's grip on each pixel, or none where the brush doesn't go.
-pub fn Paintwork.apply(edit self, applied: Applied, grips: [u32?]) {
+pub fn Paintwork.apply(edit self, paint: Paint, grips: [u32?]) {
   require grips.size == @pixels.size
 
   coat = CoatNumber(@applied.size)
-  @applied.push(applied)
+  @applied.push(paint)
   for index in 0..@pixels.size {
     if grips[index] is some(grip) { @pixels[index].cover(Film { coat, grip }) }
   }

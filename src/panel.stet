@@ -7,7 +7,7 @@ import ./description { Area, Description, Paint }
 import ./field { Field }
 import ./frame { Frame }
 import ./noise { Noise }
-import ./paintwork { Applied, Paintwork }
+import ./paintwork { Paintwork }
 import ./rain { Terrain }
 import ./relief { Relief }
 import ./rust { Rust }
@@ -56,7 +56,7 @@ pub fn Panel.new(description: Description) -> Panel {
     paintwork: Paintwork.bare(frame.pixel_count()),
   }
 
-  panel.do_jobs(description)
+  panel.apply_due_paints(description)
   panel
 }
 
@@ -68,7 +68,7 @@ pub fn Panel.pass_year(edit self, description: Description) {
   @rust.corrode(@paintwork.pixels, @moisture)
   @creep()
   @age += 1
-  @do_jobs(description)
+  @apply_due_paints(description)
 }
 
 fn Panel.chip(edit self) {
@@ -120,16 +120,9 @@ fn Panel.freshen(edit self, tops_before: [CoatNumber?]) {
   }
 }
 
-fn Panel.do_jobs(edit self, description: Description) {
-  for job in description.jobs {
-    if job.age != @age { continue }
-
-    before = @paintwork.tops()
-    match job.work {
-      :paint(paint) => @paint(paint)
-    }
-
-    @freshen(before)
+fn Panel.apply_due_paints(edit self, description: Description) {
+  for paint in description.paints {
+    if paint.at_age == @age { @paint(paint) }
   }
 }
 
@@ -140,7 +133,9 @@ fn Panel.paint(edit self, paint: Paint) {
     chipping.grip(@noise.of(:preparation), noise, @frame.point(index))
   })
 
-  @paintwork.apply(Applied { paint, at_age: @age }, grips)
+  before = @paintwork.tops()
+  @paintwork.apply(paint, grips)
+  @freshen(before)
 }
 
 fn is_brushed(area: Area, relief: Relief, noise: Noise, index: Int) -> Bool {

@@ -1,9 +1,9 @@
 // Draws a panel.
 import shading { Rgb, Vec2, gray, mix, rgb, saturate, smoothstep, srgb, vec2 }
+import ./description { Paint }
 import ./field { Field }
 import ./light { Lighting, Material }
 import ./noise { Noise }
-import ./paintwork { Applied }
 import ./panel { Panel }
 import ./ppm
 
@@ -118,11 +118,11 @@ fn steel(noise: Noise, point: Vec2) -> Material {
 }
 
 // Paint loses its gloss, and turns pale and chalky in blotches.
-fn paint(applied: Applied, age: Int, noise: Noise, point: Vec2) -> Material {
+fn paint(applied: Paint, age: Int, noise: Noise, point: Vec2) -> Material {
   years = F32(age - applied.at_age)
   blotches = noise.rough(point.over(vec2(45, 80)), 6)
   fading = (1 - (-years / 25).exp()) * (0.3 + blotches * 0.17)
-  color = applied.paint.color
+  color = applied.color
   Material {
     color: color.mix(chalk(color), fading) * (1 + blotches * 0.03),
     gloss: mix(0.08, 0.9, (-years / 7).exp()),

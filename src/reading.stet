@@ -1,7 +1,7 @@
 // Reads a description from its text. README.md gives the format.
 import math { tau }
 import shading { Rgb, Vec2, direction, srgb, vec2 }
-import ./description { Area, Climate, Description, Fitting, Job, Paint, Part, Shelter, Spell }
+import ./description { Area, Climate, Description, Fitting, Paint, Part, Shelter, Spell }
 import ./frame { Frame, Side, max_pixels }
 import ./lettering
 import ./line { Line, Mistake }
@@ -65,7 +65,7 @@ fn frame_for(width: F32, height: F32, pixels_per_mm: F32) -> Frame? {
 fn read_statement(edit line: Line, edit description: Description) {
   age = description.last_age()
   match line.word("a statement")[..] {
-    "paint" => description.jobs.push(Job { age, work: :paint(read_paint(edit line)) })
+    "paint" => description.paints.push(read_paint(edit line, age))
     "years" => description.spells.push(read_spell(edit line, age))
     "panel" => fail line.mistake("there's already a 'panel' line")
     other => {
@@ -78,7 +78,7 @@ fn read_statement(edit line: Line, edit description: Description) {
         description.fittings.append(read_fittings(edit line, other))
       }
 
-      if age > 0 or not description.jobs.is_empty() {
+      if age > 0 or not description.paints.is_empty() {
         fail line.mistake("'{other}' has to come before the paint and the years")
       }
     }
@@ -149,10 +149,10 @@ fn read_size(edit line: Line) -> F32 { line.decimal("a size", 1, max_length) }
 
 fn read_extent(edit line: Line) -> Vec2 { vec2(read_size(edit line), read_size(edit line)) }
 
-fn read_paint(edit line: Line) -> Paint {
+fn read_paint(edit line: Line, at_age: Int) -> Paint {
   name = line.read<Text>("a name made of letters, digits, - and _", parse_name)
   color = line.read<Rgb>("a color such as #8a3324", parse_color)
-  Paint { name, color, area: read_area(edit line) }
+  Paint { name, color, area: read_area(edit line), at_age }
 }
 
 fn read_area(edit line: Line) -> Area {

@@ -3,7 +3,7 @@ fn mistake_in(text: Str) -> Text {
   "none"
 }
 
-test "jobs are dated by the years before them" {
+test "coats are dated by the years before them" {
   description = read_description("""
     # A tank.
     panel 30 20.2 seed 9 detail 1
@@ -15,7 +15,7 @@ test "jobs are dated by the years before them" {
     """)
   expect description.frame == Frame { width: 30, height: 21, pixels_per_mm: 1 }
   expect description.seed == 9
-  expect description.jobs.map(job => job.age) == [0, 15]
+  expect description.paints.map(paint => paint.at_age) == [0, 15]
   expect description.spells
     == [Spell { ends_at_age: 12, climate: :wet }, Spell { ends_at_age: 15, climate: :dry }]
   expect [0, 11, 12, 14].map(age => description.climate_at(age)) == [:wet, :wet, :dry, :dry]
