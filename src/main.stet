@@ -4,11 +4,12 @@ import io
 import system
 import ./description { Description }
 import ./line { Mistake }
+import ./masks
 import ./panel { Panel }
 import ./picture
 import ./reading { read_description }
 
-// Ages a painted metal panel, and saves a lit picture at each age.
+// Ages a painted metal panel, and saves a lit picture and a mask of each layer at each age.
 data Options {
   panel: cli.File,  // the description of the panel and its history
   out: cli.File,    // the folder for the pictures
@@ -42,7 +43,11 @@ fn save(folder: Path, name: Str, contents: [u8]) {
 }
 
 fn save_snapshot(folder: Path, panel: Panel) {
-  save(folder, "age-{panel.age.zero_pad(3)}.ppm", picture.draw(panel))
+  stem = "age-{panel.age.zero_pad(3)}"
+  save(folder, "{stem}.ppm", picture.draw(panel))
+  for layer in masks.layers(panel) {
+    save(folder, "{stem}-{masks.name(panel, layer)}.ppm", masks.draw(panel, layer))
+  }
 }
 
 fn save_snapshots(folder: Path, description: Description, ages: [Int]) {

@@ -20,10 +20,23 @@ fn refusal(message: Str) -> CommandResult {
   CommandResult { exit_code: 2, stderr: "rust: {message}\n" }
 }
 
-test "each age is saved once, in order" with scenarios {
+// What the tool prints as it saves one age.
+fn listing(age: Str, coats: [Str]) -> Text {
+  var names = "age-{age}.ppm\nage-{age}-steel.ppm\nage-{age}-rust.ppm\n"
+  for index, coat in coats { names.add("age-{age}-coat-{index + 1}-{coat}.ppm\n") }
+  names + "age-{age}-stain.ppm\nage-{age}-grime.ppm\nage-{age}-water.ppm\n"
+}
+
+const all_coats: [Str; 3] = ["primer", "green", "cream"]
+
+test "each age is saved once, in order, with a mask for each coat so far" with scenarios {
   with_tool(() => {
-    expect run_command("tank -o out --ages 10,0,6,0")
-      == CommandResult { stdout: "age-000.ppm\nage-006.ppm\nage-010.ppm\n" }
+    expect run_command("tank -o out --ages 10,0,6,0") == CommandResult {
+      stdout: listing("000", all_coats[..2])
+        + listing("006", all_coats)
+        + listing("010", all_coats),
+    }
+
     expect saved("out/age-006.ppm").size == "P6\n30 40\n255\n".size + 30 * 40 * 3
     expect saved("out/age-000.ppm") != saved("out/age-006.ppm")
   })
@@ -31,7 +44,17 @@ test "each age is saved once, in order" with scenarios {
 
 test "the end of the history is the default age" with scenarios {
   with_tool(() => {
-    expect run_command("tank -o out") == CommandResult { stdout: "age-010.ppm\n" }
+    expect run_command("tank -o out") == CommandResult { stdout: listing("010", all_coats) }
+  })
+}
+
+test "an extra snapshot changes no other picture or mask" with scenarios {
+  with_tool(() => {
+    names = run_command("tank -o alone --ages 9").stdout.lines().map(name => "{name}")
+    expect run_command("tank -o among --ages 9,{each("0", "5,6", "10", "1,2,3,4,7,8")}").exit_code
+      == 0
+    expect names.size == 9
+    for name in names { expect saved("alone/{name}") == saved("among/{name}") }
   })
 }
 

@@ -11,6 +11,10 @@ pub fn picture(frame: Frame, color_at: pure fn(Int) -> Rgb) -> List<u8> {
   })
 }
 
+pub fn mask(frame: Frame, level_at: pure fn(Int) -> u8) -> List<u8> {
+  encode(frame, index => [level_at(index); 3])
+}
+
 fn to_byte(level: F32) -> u8 { u8((level * 255).round().to_int_clamped(0, 255)) }
 
 fn encode(frame: Frame, bytes_at: pure fn(Int) -> [u8; 3]) -> List<u8> {
