@@ -27,7 +27,8 @@ pub fn edges(heights: Field) -> Field {
 pub fn grip(steel: Noise, coat: Noise, point: Vec2) -> u32 {
   flake = flake_center(coat, point)
   flaws = coat.rough(flake / 22, 3) * 0.8 + (coat.white(flake * 9) - 0.5) * 0.7
-  wear_units((preparation(steel, flake) * 0.8 + flaws).exp() * 64)
+  sweep = steel.variant(8).smooth(flake / 330) * 0.5
+  wear_units((preparation(steel, flake) * 0.8 + flaws + sweep).exp() * 74)
 }
 
 // How well the steel was cleaned before it was painted, mostly from -1 to 1.

@@ -35,7 +35,13 @@ pub fn Lighting.shade(self, index: Int, material: Material) -> Rgb {
   halfway = (toward_eye + toward_sun).normalize_or_zero()
   glint = saturate(normal.dot(halfway)).pow(mix(10, 70, material.gloss)) * sun
   reflection = (sunlight * (glint * 0.42) + skylight * (sky * 0.03)) * material.gloss
-  (material.color * diffuse + reflection) * (1 - from_center.dot(vec2(0.2, 0.3)))
+  light = (material.color * diffuse + reflection) * (1 - from_center.dot(vec2(0.2, 0.3)))
+  light.map(roll_off)
+}
+
+// Eases bright light toward white, so that pale paint keeps its detail.
+fn roll_off(level: F32) -> F32 {
+  if level < 0.6 { level } else { 0.6 + ((level - 0.6) / 0.4).tanh() * 0.4 }
 }
 
 // Goes from 0 in full shadow to 1 in full sun.

@@ -129,4 +129,4 @@ fn paint(applied: Paint, age: Int, noise: Noise, point: Vec2) -> Material {
   }
 }
 
-fn chalk(color: Rgb) -> Rgb { gray(color.r * 0.3 + color.g * 0.7 + 0.1) }
+fn chalk(color: Rgb) -> Rgb { gray(color.r * 0.25 + color.g * 0.55 + 0.11) }

@@ -26,7 +26,7 @@ pub type Terrain {
 
 pub fn Terrain.new(heights: Field, shelters: [Shelter], noise: Noise) -> Terrain {
   frame = heights.frame
-  rounded = heights.blurred(2.5)
+  rounded = heights.blurred(3.5)
   Terrain {
     heights,
     drift: Field.of(frame, index => drift(rounded.slope(index), noise, frame.point(index))),
@@ -51,7 +51,7 @@ fn exposure(shelters: [Shelter], point: Vec2) -> F32 {
 fn drift(slope: Vec2, noise: Noise, point: Vec2) -> F32 {
   channels =
     noise.smooth(point.over(vec2(6, 110))) * 0.05 + noise.smooth(point.over(vec2(31, 160))) * 0.08
-  underside = smoothstep(0.01, 0.2, -slope.y)
+  underside = smoothstep(0, 0.12, -slope.y)
   if underside == 0 { return channels }
 
   // The pull is stronger than it takes to follow the contour, or water would lag and fall away.
@@ -90,7 +90,7 @@ pub fn Terrain.trace(self, start: Spot, length: F32, edit rng: Rng) -> Route {
   var sway = F32(rng.float()) - 0.5, lean: F32 = 0
 
   // A trickle runs only so far along a ledge before it spills over.
-  patience = (35 + F32(rng.float()) * 90) * frame.pixels_per_mm
+  patience = (32 + F32(rng.float()).powi(2) * 80) * frame.pixels_per_mm
   favorite: Step = if rng.chance(0.5) { :left } else { :right }
   clinging = 0.15 + F32(rng.float()) * 1.2  // A heavy trickle falls away from an underside sooner.
   var detour: F32 = 0, free_fall: F32 = 0
