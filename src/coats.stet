@@ -23,7 +23,7 @@ pub fn Coats.top(self) -> CoatNumber? { @films.last()?.coat }
 pub fn Coats.has(self, coat: CoatNumber) -> Bool { @films.any(film => film.coat == coat) }
 
 pub fn Coats.cover(edit self, film: Film) {
-  require @films.is_empty() or @films[@films.size - 1].coat < film.coat
+  proved require @films.is_empty() or @films[@films.size - 1].coat < film.coat
   claim @films == old @films + [film]
 
   @films.push(film)

@@ -7,6 +7,10 @@ pub type Paintwork {
   pub readonly applied: List<Paint>,  // by coat number
   pub readonly pixels: List<Coats>,
 }
+  // Every coat on a pixel has been applied, so the next one has a higher number than any of them.
+  claim every coats in @pixels {
+    every film in coats.films { film.coat < @applied.size }
+  }
 
 pub fn Paintwork.bare(pixel_count: Size) -> Paintwork {
   Paintwork { applied: [], pixels: List.filled(pixel_count, Coats.bare()) }
@@ -18,6 +22,16 @@ pub fn Paintwork.tops(self) -> List<CoatNumber?> { parallel.map(@pixels, coats =
 // `grips` has the new coat's grip on each pixel, or none where the brush doesn't go.
 pub fn Paintwork.apply(edit self, paint: Paint, grips: [u32?]) {
   require grips.size == @pixels.size
+  claim @pixels.size == (old @pixels).size
+
+  // The new coat goes on top of what each pixel had.
+  claim every i in 0..@pixels.size {
+    match grips[i] {
+      some(grip) => @pixels[i].films
+        == (old @pixels)[i].films + [Film { coat: CoatNumber((old @applied).size), grip }]
+      none => @pixels[i].films == (old @pixels)[i].films
+    }
+  }
 
   coat = CoatNumber(@applied.size)
   @applied.push(paint)
@@ -26,10 +40,23 @@ pub fn Paintwork.apply(edit self, paint: Paint, grips: [u32?]) {
   }
 }
 
-pub fn Paintwork.wear_at(edit self, index: Int, amount: u32) { @pixels[index].wear(amount) }
+// Whether a pixel has the same coats as before, apart from some that have come off the top.
+spec fn is_worn_from(now: Coats, before: Coats) -> Bool {
+  now.films.size <= before.films.size
+    and every k in 0..now.films.size { now.films[k].coat == before.films[k].coat }
+}
+
+pub fn Paintwork.wear_at(edit self, index: Int, amount: u32) {
+  claim @pixels.size == (old @pixels).size
+  claim every i in 0..@pixels.size { is_worn_from(@pixels[i], (old @pixels)[i]) }
+
+  @pixels[index].wear(amount)
+}
 
 pub fn Paintwork.wear_all(edit self, amounts: [u32]) {
   require amounts.size == @pixels.size
+  claim @pixels.size == (old @pixels).size
+  claim every i in 0..@pixels.size { is_worn_from(@pixels[i], (old @pixels)[i]) }
 
   @pixels.parallel_each((index, edit coats) => coats.wear(amounts[index]))
 }

@@ -65,8 +65,7 @@ pub fn Panel.pass_year(edit self, description: Description) {
   @chip()
   @freshen(before_chipping)
   @rain(description.climate_at(@age).rainfall)
-  @rust.corrode(@paintwork.pixels, @moisture)
-  @creep()
+  @corrode()
   @age += 1
   @apply_due_paints(description)
 }
@@ -98,8 +97,18 @@ fn Panel.rain(edit self, rainfall: F32) {
   for index, edit dirt in @grime { dirt = dirt - dirt / 20 + @moisture[index] }
 }
 
-// Rust advances a pixel at a time, so a finer picture takes more passes to go as far.
-fn Panel.creep(edit self) {
+fn Panel.corrode(edit self) {
+  // A panel with no rust gets none, unless some of its steel is both bare and wet.
+  claim if (old @rust).is_absent() and not @has_wet_steel() { @rust.is_absent() }
+
+  // Nothing rusts where it's dry.
+  claim every i in 0..@rust.depths.size {
+    if @moisture[i] == 0 { @rust.depths[i] == (old @rust).depths[i] }
+  }
+
+  @rust.corrode(@paintwork.pixels, @moisture)
+
+  // Rust creeps a pixel at a time, so a finer picture takes more passes to go as far.
   passes = (max_creep * @frame.pixels_per_mm).ceil().to_int() else panic("the detail is finite")
   for pass in 0..passes {
     luck = @noise.of(:creep).variant(@age).variant(pass)
@@ -108,6 +117,10 @@ fn Panel.creep(edit self) {
       luck.variant(index).white(vec2(0, 0)) < distance * @frame.pixels_per_mm / F32(passes)
     })
   }
+}
+
+spec fn Panel.has_wet_steel(self) -> Bool {
+  any i in 0..@moisture.size { @moisture[i] > 0 and @paintwork.pixels[i].films.size == 0 }
 }
 
 // A surface that has just been painted or uncovered is clean.

@@ -1,7 +1,7 @@
 // Rust that water has carried down the panel and left on its surface.
 import random { Rng }
 import ./coats { Coats }
-import ./frame { Frame }
+import ./frame { Frame, Spot }
 import ./route { Route }
 import ./rust { Depth }
 
@@ -31,6 +31,8 @@ fn rate(frame: Frame, millimetres: F32) -> u16 {
 
 // How much rust a trickle can take up from a pixel. Paint lets a little weep through.
 pub fn supply(depth: Depth, coats: Coats) -> u16 {
+  claim (result > 0) == (depth > 0)
+
   loose = min(depth, 500)
   if coats.is_bare() { loose * 120 } else { loose * 20 }
 }
@@ -38,9 +40,18 @@ pub fn supply(depth: Depth, coats: Coats) -> u16 {
 // Runs one trickle down its route. It takes up rust, and leaves some on each pixel after that.
 pub fn Stains.wash(edit self, frame: Frame, route: Route, supplies: [u16], rates: Rates) {
   require frame.pixel_count() == @amounts.size, supplies.size == @amounts.size
+  claim @amounts.size == (old @amounts).size
+
+  // A pixel is stained only if the trickle crossed it, at or after some rust.
+  claim every i in 0..@amounts.size {
+    if @amounts[i] != (old @amounts)[i] { is_downstream_of_rust(frame, route.spots, supplies, i) }
+  }
 
   var load = 0
-  for spot in route.spots {
+  for step, spot in route.spots {
+    invariant 0 <= load <= 65_535
+    invariant load == 0 or any j in 0..step { supplies[frame.index(route.spots[j])] > 0 }
+
     index = frame.index(spot)
     load -= load * rates.settling / 65_536
     load += max(supplies[index] - load, 0) * rates.dissolving / 65_536
@@ -48,8 +59,17 @@ pub fn Stains.wash(edit self, frame: Frame, route: Route, supplies: [u16], rates
   }
 }
 
+spec fn is_downstream_of_rust(frame: Frame, spots: [Spot], supplies: [u16], index: Int) -> Bool {
+  any k in 0..spots.size {
+    frame.index(spots[k]) == index and any j in 0..k + 1 { supplies[frame.index(spots[j])] > 0 }
+  }
+}
+
 // Sun and rain take away a share of every stain each year.
 pub fn Stains.fade(edit self) {
+  claim @amounts.size == (old @amounts).size
+  claim every i in 0..@amounts.size { @amounts[i] <= (old @amounts)[i] }
+
   for edit amount in @amounts { amount -= amount / 20 }
 }
 

@@ -1,4 +1,3 @@
-import ./frame { Spot }
 import ./route { Step }
 
 const grid = Frame { width: 3, height: 5, pixels_per_mm: 1 }
