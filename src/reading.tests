@@ -64,3 +64,24 @@ test "a mistake in a fitting is explained" {
   expect mistake_in("panel 9 9\nyears 1 dry\nbolt 1 1 5")
     == "3: 'bolt' has to come before the paint and the years"
 }
+
+const every_statement = """
+  panel 90 60 detail 1 seed 3
+  bolts 4 9 ring 30 30 40
+  rivets 2 6 row 5 5 80 5
+  plate 60 30 40 20 "No 7"
+  seam 0 9 90 9
+  shelter 9 9 20 20
+  paint red #a03020 on patch 9 9 30 30
+  years 12 wet
+  """
+
+test "a damaged description is read or explained, and never crashes" (at: u16, byte: u8?) {
+  var bytes = copy every_statement.bytes
+  index = Int(at) % bytes.size
+  if byte is some(other) { bytes[index] = other } else { bytes.truncate(index) }
+  _ = read_description(bytes.utf8_lossy()) catch mistake {
+    expect not mistake.message.is_empty()
+    return
+  }
+}
