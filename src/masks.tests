@@ -1,13 +1,8 @@
-import ./reading { read_description }
-
-// The pixels of a PPM file whose header has three lines.
-fn pixels_of(file: [u8]) -> List<[u8; 3]> {
-  start = (file.find_bytes("\n255\n") else panic("there's no header")) + 5
-  file[start..].chunks(3).map(bytes => [bytes[0], bytes[1], bytes[2]])
-}
+import ./frame { Spot }
+import ./samples { aged, levels_of, pixels_of }
 
 test "the masks, laid in order, give the colors in the picture" {
-  description = read_description("""
+  panel = aged("""
     panel 80 60 detail 1
     bolts 2 14 row 20 30 60 30
     paint red #d01010
@@ -16,35 +11,47 @@ test "the masks, laid in order, give the colors in the picture" {
     paint blue #1010d0 on patch 40 30 30 90
     years 20 dry
     """)
-  var panel = Panel.new(description)
-  while panel.age < 32 { panel.pass_year(description) }
-
-  steel = pixels_of(draw(panel, :steel))
-  coats = List.filled_by(3, number => pixels_of(draw(panel, :coat(CoatNumber(number)))))
+  steel = levels_of(draw(panel, :steel))
+  coats = List.filled_by(3, number => levels_of(draw(panel, :coat(CoatNumber(number)))))
   var seen = Set<Int>()
-  for at, color in pixels_of(picture.draw(panel)) {
-    top = coats.find_last_where(mask => mask[at] == [255, 255, 255])
-    expect (top is none) == (steel[at] == [255, 255, 255])
+  for at, pixel in pixels_of(picture.draw(panel)) {
+    top = coats.find_last_where(mask => mask[at] == 255)
+    expect (top is none) == (steel[at] == 255)
     if top is some(channel) {
       seen.add(channel)
-      expect color.find_max_by(level => level) == channel
+      expect [pixel.red, pixel.green, pixel.blue].find_max_by(level => level) == channel
     }
   }
 
-  expect seen.size == 3 and steel.has([255, 255, 255])
+  expect seen.size == 3 and steel.has(255)
 }
 
-test "a mask is black just where there's none of its layer" {
-  description = read_description(
-    "panel 70 60 detail 1\nshelter 0 0 40 200\nbolt 50 20 14\npaint red #d01010\nyears 15 wet"
-  )
-  var panel = Panel.new(description)
-  while panel.age < 15 { panel.pass_year(description) }
+test "a coat's mask shows it under later coats too" {
+  panel = aged("panel 9 9\npaint red #d01010\npaint green #10d010")
+  expect levels_of(draw(panel, :coat(0))).all(level => level == 255)
+}
 
-  for index in 0..panel.frame.pixel_count() {
-    expect (level(panel, :rust, index) > 0) == (panel.rust.depths[index] > 0)
-    expect (level(panel, :stain, index) > 0) == (panel.stains.amounts[index] > 0)
-    expect (level(panel, :grime, index) > 0) == (panel.grime[index] > 0)
-    expect (level(panel, :water, index) > 0) == (panel.moisture[index] > 0)
+// The mask is black just where there's none of the layer, and is never darker for more of it.
+fn expect_shows(panel: Panel, layer: Layer, amount_at: fn(Int) -> Int) {
+  levels = levels_of(draw(panel, layer))
+  var painted = List<(Int, Int)>()
+  for at, level in levels {
+    index = panel.frame.index(Spot { x: at % panel.frame.width, y: at / panel.frame.width })
+    expect (level > 0) == (amount_at(index) > 0)
+
+    // A stain is fainter on bare steel, so those pixels can't be compared with the others.
+    if not panel.paintwork.pixels[index].is_bare() { painted.push((amount_at(index), level)) }
   }
+
+  expect painted.sorted().map(pair => pair.1).is_sorted()
+  expect levels.has(0) and Set.of(levels).size > 10
+}
+
+test "a mask is black just where there's none of its layer, and lighter where there's more" {
+  panel =
+    aged("panel 70 60 detail 1\nshelter 0 0 40 200\nbolt 50 20 14\npaint red #d01010\nyears 15 wet")
+  expect_shows(panel, :rust, index => panel.rust.depths[index])
+  expect_shows(panel, :stain, index => panel.stains.amounts[index])
+  expect_shows(panel, :grime, index => panel.grime[index])
+  expect_shows(panel, :water, index => panel.moisture[index])
 }

@@ -1,14 +1,7 @@
 import ./frame { Spot }
-import ./reading { read_description }
-import ./coats { CoatNumber }
-
-// The panel at the end of its history.
-fn aged(text: Str) -> Panel {
-  description = read_description(text)
-  var panel = Panel.new(description)
-  while panel.age < description.last_age() { panel.pass_year(description) }
-  panel
-}
+import ./masks { Layer }
+import ./picture
+import ./samples { aged, levels_of, pixels_of }
 
 fn Panel.coats_at(self, x: Int, y: Int) -> List<CoatNumber> {
   @paintwork.pixels[@frame.index(Spot { x, y })].films.map(film => film.coat)
@@ -90,4 +83,67 @@ test "fresh paint hides the stains and grime, but the rust is still under it" {
   expect after.stains.amounts.all(amount => amount == 0)
   expect before.grime.any(dirt => dirt > 0) and after.grime.all(dirt => dirt == 0)
   expect after.rust.depths == before.rust.depths
+}
+
+// It has deep rust, stains and grime, both on paint and on bare steel, and a dry strip with none.
+const weathered = """
+  panel 90 70 detail 1
+  shelter 0 0 50 200
+  bolts 2 16 row 45 20 75 20
+  paint grey #aaaaaa
+  years 26 stormy
+  """
+
+// What a layer does to one pixel of the picture, beside what its mask says of that pixel.
+data Effect { level: Int, is_bare: Bool, is_visible: Bool, warming: F64, darkening: F64 }
+
+// Compares a panel's picture with that of a copy from which the layer has been taken.
+fn effects(panel: Panel, layer: Layer, without_layer: Panel) -> List<Effect> {
+  shown = pixels_of(picture.draw(panel))
+  plain = pixels_of(picture.draw(without_layer))
+  levels = levels_of(masks.draw(panel, layer))
+  steel = levels_of(masks.draw(panel, :steel))
+  List.filled_by(levels.size, at => Effect {
+    level: levels[at],
+    is_bare: steel[at] == 255,
+    is_visible: shown[at] != plain[at],
+    warming: shown[at].warmth() - plain[at].warmth(),
+    darkening: 1 - F64(shown[at].brightness()) / F64(plain[at].brightness()),
+  })
+}
+
+// Many pixels have to be chosen, so that an empty mask can't pass.
+fn expect_of(effects: [Effect], chosen: fn(Effect) -> Bool, holds: fn(Effect) -> Bool) {
+  expect effects.count(effect => chosen(effect)) >= 20
+  expect effects.first_where(effect => chosen(effect) and not holds(effect)) is none
+}
+
+test "the picture is stained where the stain mask says, and as heavily" {
+  panel = aged(weathered)
+  stain = effects(panel, :stain, Panel { ..panel, stains: Stains.none_yet(panel.grime.size) })
+  expect_of(stain, it => it.level == 0, it => not it.is_visible)
+  expect_of(stain, it => 0 < it.level <= 32 and not it.is_bare, it => it.warming < 0.13)
+  expect_of(stain, it => it.level > 32, it => it.warming > 0.04)
+  expect_of(stain, it => it.level > 96, it => it.warming > 0.15 and it.darkening > 0.1)
+}
+
+test "the picture is dirty where the grime mask says, and as heavily" {
+  panel = aged(weathered)
+  grime = effects(panel, :grime, Panel { ..panel, grime: List.filled(panel.grime.size, u32(0)) })
+  expect_of(grime, it => it.level == 0, it => not it.is_visible)
+  expect_of(grime, it => 0 < it.level <= 32, it => it.darkening < 0.12)
+  expect_of(grime, it => it.level > 32, it => it.darkening > 0.02)
+  expect_of(grime, it => it.level > 128, it => it.darkening > 0.15)
+}
+
+test "the picture is rusty where the rust mask says, in the open and through paint" {
+  panel = aged(weathered)
+  rust = effects(panel, :rust, Panel { ..panel, rust: Rust.none_yet(panel.grime.size) })
+
+  // Rust swells, which changes the light beside it, but hardly the color.
+  expect_of(rust, it => it.level == 0, it => it.warming.abs() < 0.02)
+  expect_of(rust, it => it.level > 0 and it.is_bare, it => it.warming > 0.15)
+  expect_of(rust, it => it.level > 32 and not it.is_bare, it => it.warming > 0.05)
+  expect_of(rust, it => 0 < it.level <= 32 and not it.is_bare, it => it.warming < 0.2)
+  expect_of(rust, it => it.level == 255 and it.is_bare, it => it.darkening > 0.2)
 }
