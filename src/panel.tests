@@ -85,6 +85,79 @@ test "fresh paint hides the stains and grime, but the rust is still under it" {
   expect after.rust.depths == before.rust.depths
 }
 
+test "each climate is wetter than the one before, and rusts bare steel more" {
+  panels = ["dry", "mild", "wet", "stormy"].map(name => aged("{bolted}years 2 {name}"))
+  water = panels.map(panel => panel.moisture.sum(level => Int(level)))
+  rust = panels.map(panel => panel.rust.depths.sum(depth => Int(depth)))
+  expect water[0] == 0 and rust[0] == 0
+  for i in 1..4 {
+    expect water[i] > water[i - 1] * 5 / 4 and rust[i] > rust[i - 1] * 5 / 4
+  }
+}
+
+test "a year has the weather of its own spell" {
+  expect aged("{bolted}years 3 stormy\nyears 1 dry").moisture.all(level => level == 0)
+  expect aged("{bolted}years 3 dry\nyears 1 mild").moisture.all(level => level > 0)
+}
+
+test "each year's rain takes other routes" {
+  expect aged("{bolted}years 1 wet").moisture != aged("{bolted}years 2 wet").moisture
+}
+
+const stained = "{bolted}paint primer #b04020\npaint grey #888888\nyears 20 wet\n"
+
+test "in a dry year, stains fade a little, and flaking paint takes its stains and grime with it" {
+  before = aged(stained)
+  after = aged("{stained}years 1 dry")
+  var faded = 0, flaked_to_primer = 0, flaked_to_steel = 0
+  for index, stain in before.stains.amounts {
+    if stain < 100 { continue }
+
+    top = after.paintwork.pixels[index].top()
+    if top == before.paintwork.pixels[index].top() {
+      expect stain * 9 / 10 < after.stains.amounts[index] < stain
+      expect after.grime[index] > 0
+      faded += 1
+    } else {
+      expect before.grime[index] > 0
+      expect after.stains.amounts[index] == 0 and after.grime[index] == 0
+      if top is none { flaked_to_steel += 1 } else { flaked_to_primer += 1 }
+    }
+  }
+
+  expect faded > 100 and flaked_to_primer > 0 and flaked_to_steel > 0
+}
+
+test "a patch of fresh paint leaves the stains and grime around it" {
+  before = aged(stained)
+  after = aged("{stained}paint white #eeeeee on patch 60 45 30 30")
+  for index, coats in after.paintwork.pixels {
+    expect after.stains.amounts[index]
+      == if coats.has(2) { 0 } else { before.stains.amounts[index] }
+    expect after.grime[index] == if coats.has(2) { 0 } else { before.grime[index] }
+  }
+
+  expect before.stain_in(54, 42, 12) > 0 and after.stain_in(54, 42, 12) == 0
+}
+
+test "rust goes on deepening under a new coat" {
+  before = aged("{bolted}years 2 wet\npaint grey #888888")
+  after = aged("{bolted}years 2 wet\npaint grey #888888\nyears 1 wet")
+  expect after.paintwork.pixels.count(coats => not coats.is_bare()) > 9000
+  for index, depth in before.rust.depths { expect after.rust.depths[index] > depth }
+}
+
+test "water runs into a shelter from above, and brings rust with it" {
+  panel = aged("""
+    panel 40 80 detail 1
+    shelter 20 80 200 80
+    paint grey #888888 on patch 20 80 200 80
+    years 3 wet
+    """)
+  inside = panel.frame.index(Spot { x: 20, y: 60 })
+  expect panel.rust.depths[inside] == 0 and panel.stain_in(15, 55, 10) > 0
+}
+
 // It has deep rust, stains and grime, both on paint and on bare steel, and a dry strip with none.
 const weathered = """
   panel 90 70 detail 1

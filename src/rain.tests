@@ -58,3 +58,23 @@ test "a dry year has no trickles, and no moisture" {
   terrain.rain(0, Noise.new(1), _ => { expect false })
   expect terrain.moisture(0, List.filled(120 * 100, u32(0))).all(level => level == 0)
 }
+
+test "water runs 3 to 11 cm along a level ledge, and then spills over" (seed: u32) {
+  frame = Frame { width: 300, height: 30, pixels_per_mm: 1 }
+  ledge = Field.of(frame, index => if frame.spot(index).y >= 20 { 5 } else { 0 })
+  route = trickle_from(Terrain.new(ledge, [], Noise.new(seed)), 150, seed)
+  expect 30 <= route.spots.count(spot => spot.y == 19) <= 115
+  expect route.end().y == 29
+}
+
+test "a pixel is wet if rain lands on it or a trickle crosses it, and wetter for more of either" {
+  terrain = terrain_with("shelter 30 50 60 100")
+  frame = terrain.heights.frame
+  (sheltered, open) = (frame.index(Spot { x: 10, y: 50 }), frame.index(Spot { x: 100, y: 50 }))
+  levels = [(0.5, 0), (1, 0), (1, 1), (1, 9)].map(((rainfall, trickles)) => {
+    terrain.moisture(F32(rainfall), List.filled(frame.pixel_count(), u32(trickles)))
+  })
+
+  expect levels[0][sheltered] == 0 and 0 == levels[1][sheltered] < levels[2][sheltered]
+  expect 0 < levels[0][open] < levels[1][open] < levels[2][open] < levels[3][open]
+}
