@@ -1,5 +1,6 @@
 // These tests run the real main on a simulated machine.
 import server/scenarios { CommandResult, read_file_bytes, run_command, write_file }
+import ./samples { Sample, aged }
 
 const tank = """
   panel 30 40 detail 1
@@ -55,6 +56,76 @@ test "an extra snapshot changes no other picture or mask" with scenarios {
       == 0
     expect names.size == 9
     for name in names { expect saved("alone/{name}") == saved("among/{name}") }
+  })
+}
+
+// Runs the command on the file "sample", and returns the names that it saved.
+fn save_ages(folder: Str, ages: [Int]) -> List<Text> {
+  outcome = run_command("sample -o {folder} --ages {ages.map(age => "{age}").join(",")}")
+  expect outcome.exit_code == 0
+  outcome.stdout.lines().map(name => "{name}")
+}
+
+type Picks = List<u8> where it.size <= 3
+
+test "extra snapshots change nothing, for any panel" (sample: Sample, pick: u8, extras: Picks)
+    with scenarios {
+  age_count = read_description(sample.text()).last_age() + 1
+  age = age_count - 1 - Int(pick) % age_count
+  with_tool(() => {
+    write_file("sample", sample.text())
+    names = save_ages("alone", [age])
+    among = save_ages("among", extras.map(extra => Int(extra) % age_count) + [age, 1])
+    expect names.size >= 7 and among.filter(name => name.contains(age.zero_pad(3))) == names
+    for name in names { expect saved("alone/{name}") == saved("among/{name}") }
+  })
+}
+
+const fitted = """
+  panel 60 50 detail 1 seed 5
+  shelter 0 0 30 30
+  seam 0 12 60 12
+  weld 50 0 50 50
+  flange 14 30 22
+  bolt 14 30 9
+  rivets 3 5 row 10 6 50 6
+  plate 38 32 22 16 OK
+  paint primer #b5482a
+  years 9 stormy
+  paint cream #e0d5b0 on plates
+  """
+
+test "each file has its own layer, as if the history had ended at that age" with scenarios {
+  panel = aged(fitted)
+  files: List<(Str, List<u8>)> = [
+    ("", picture.draw(panel)),
+    ("-steel", masks.draw(panel, :steel)),
+    ("-rust", masks.draw(panel, :rust)),
+    ("-coat-1-primer", masks.draw(panel, :coat(0))),
+    ("-coat-2-cream", masks.draw(panel, :coat(1))),
+    ("-stain", masks.draw(panel, :stain)),
+    ("-grime", masks.draw(panel, :grime)),
+    ("-water", masks.draw(panel, :water)),
+  ]
+
+  // No two are alike, so a mix-up would show.
+  expect Set.of(files.map(file => file.1)).size == files.size
+  with_tool(() => {
+    write_file("sample", "{fitted}\nyears 2 mild\npaint black #000000")
+    _ = save_ages("out", [0, 4, 8, 9, 11])
+    for (suffix, contents) in files { expect saved("out/age-009{suffix}.ppm") == contents }
+  })
+}
+
+test "files of the same names are replaced, and others are left alone" with scenarios {
+  with_tool(() => {
+    expect run_command("tank -o out --ages 0,1").exit_code == 0
+    (first, second) = (saved("out/age-000.ppm"), saved("out/age-001.ppm"))
+    write_file("out/age-000.ppm", "stale")
+    write_file("out/notes.txt", "mine")
+    expect run_command("tank -o out --ages 0").exit_code == 0
+    expect saved("out/age-000.ppm") == first and saved("out/age-001.ppm") == second
+    expect saved("out/notes.txt") == "mine".bytes
   })
 }
 

@@ -1,4 +1,5 @@
 // Helpers for the tests of several modules.
+import ./description { Climate, Part }
 import ./panel { Panel }
 import ./reading { read_description }
 
@@ -28,4 +29,52 @@ pub fn levels_of(file: [u8]) -> List<Int> {
   pixels = pixels_of(file)
   expect pixels.all(pixel => pixel.red == pixel.green == pixel.blue)
   pixels.map(pixel => pixel.red)
+}
+
+// The parts of a generated description. The panel is small, so that they overlap and hang off it.
+pub type Place = Int where -8 <= it <= 40
+pub type Extent = Int where 1 <= it <= 30
+pub type Years = Int where 1 <= it <= 4
+pub data Rectangle { x: Place, y: Place, width: Extent, height: Extent }
+pub type Feature = bolt | rivet | flange | plate | lettered_plate | seam | weld | shelter
+pub type Event = coat | coat_on(Part) | patch(Rectangle) | years(Years, Climate)
+pub type Features = List<(Feature, Rectangle)> where it.size <= 4
+pub type Events = List<Event> where it.size <= 5
+
+pub table Detail | pixels_per_mm: F32 {
+  coarse         | 0.25
+  medium         | 1
+  fine           | 1.5
+}
+
+pub data Sample { detail: Detail, seed: u32, features: Features, events: Events }
+
+// Every sample has a bolt and starts with a wet spell, so that even the simplest one rusts.
+pub fn Sample.text(self) -> Text {
+  var text = "panel 32 28 detail {@detail.pixels_per_mm} seed {@seed}\nbolt 16 8 9\n"
+  for (feature, rectangle) in @features { text.add("{feature_line(feature, rectangle)}\n") }
+  text.add("paint primer #b5482a on sheet\nyears 2 wet\n")
+  for event in @events { text.add("{event_line(event)}\n") }
+  text
+}
+
+fn Rectangle.words(self) -> Text { "{@x} {@y} {@width} {@height}" }
+
+fn feature_line(feature: Feature, rectangle: Rectangle) -> Text {
+  Rectangle { x, y, width, height } = rectangle
+  match feature {
+    :bolt | :rivet | :flange => "{feature.name} {x} {y} {width}"
+    :plate | :shelter => "{feature.name} {rectangle.words()}"
+    :lettered_plate => "plate {rectangle.words()} A.1"
+    :seam | :weld => "{feature.name} {x} {y} {x + width} {y + height - 15}"
+  }
+}
+
+fn event_line(event: Event) -> Text {
+  match event {
+    :coat => "paint green #2f6f62"
+    :coat_on(part) => "paint cream #e0d5b0 on {part.name}"
+    :patch(rectangle) => "paint grey #888888 on patch {rectangle.words()}"
+    :years(count, climate) => "years {count} {climate.name}"
+  }
 }

@@ -16,6 +16,28 @@ END
 test "$(head -n 3 few/age-050.ppm | tr '\n' ' ')" = "P6 400 300 255 "
 for file in few/*; do cmp "$file" "many/${file#few/}"; done
 
+# The same with every kind of fitting, and a shelter.
+cat > valve.panel <<END
+panel 200 150
+shelter 30 20 80 60
+seam 0 30 200 30
+weld 170 30 170 150
+flange 60 90 80
+bolts 6 10 ring 60 90 56
+rivets 8 8 row 10 20 190 20
+plate 135 90 56 36 "No 7"
+paint primer #b5482a
+years 12 wet
+paint cream #e0d5b0 on plates
+paint grey #888888 on patch 40 120 60 40
+years 3 dry
+years 10 stormy
+END
+
+"$PROGRAM" valve.panel --out once --ages 25 > /dev/null
+"$PROGRAM" valve.panel --out yearly --ages "$(seq -s , 0 25)" > /dev/null
+for file in once/*; do cmp "$file" "yearly/${file#once/}"; done
+
 echo "years many wet" >> tank.panel
 code=0
 "$PROGRAM" tank.panel --out bad 2> error || code=$?
