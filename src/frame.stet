@@ -21,6 +21,14 @@ pub fn Frame.index(self, spot: Spot) -> Int { spot.x * @height + spot.y }
 
 pub fn Frame.spot(self, index: Int) -> Spot { Spot { x: index / @height, y: index % @height } }
 
+// Each spot in the frame has a pixel of its own. One that's outside could be taken for another.
+pub proof fn index_finds_the_spot(frame: Frame, spot: Spot) {
+  require frame.has(spot)
+
+  claim 0 <= frame.index(spot) < frame.pixel_count()
+  claim frame.spot(frame.index(spot)) == spot
+}
+
 // Returns where the middle of a pixel is on the panel.
 pub fn Frame.point(self, index: Int) -> Vec2 {
   spot = @spot(index)

@@ -85,6 +85,11 @@ pub fn Terrain.rain(self, rainfall: F32, year: Noise, visit: fn(Route)) {
 
 // Follows a trickle until it has fallen `length` millimetres and dried, or leaves the panel.
 pub fn Terrain.trace(self, start: Spot, length: F32, edit rng: Rng) -> Route {
+  proved require @heights.frame.has(start)
+
+  // Water never runs over the border, where it would come back in at the other end of a column.
+  claim result.spots[0] == start and result.is_inside(@heights.frame)
+
   frame = @heights.frame
   var route = Route.new(start)
   var sway = F32(rng.float()) - 0.5, lean: F32 = 0
@@ -95,7 +100,9 @@ pub fn Terrain.trace(self, start: Spot, length: F32, edit rng: Rng) -> Route {
   clinging = 0.15 + F32(rng.float()) * 1.2  // A heavy trickle falls away from an underside sooner.
   var detour: F32 = 0, free_fall: F32 = 0
 
-  for _ in 0..(length * frame.pixels_per_mm).to_int_clamped(0, frame.height - 1 - start.y) {
+  for fallen in 0..(length * frame.pixels_per_mm).to_int_clamped(0, frame.height - 1 - start.y) {
+    invariant route.end().y == start.y + fallen
+
     lean += ((F32(rng.float()) - 0.5) * 0.06 - lean * 0.03 / frame.pixels_per_mm)
     sway += @drift.values[frame.index(route.end())] * clinging + lean * 0.22
     while sway.abs() > 0.5 {

@@ -1,5 +1,5 @@
 // The pixels that one trickle of water runs over. Only this module can make or extend a route.
-import ./frame { Spot }
+import ./frame { Frame, Spot }
 
 pub type Step = down | left | right
 
@@ -10,6 +10,10 @@ pub type Route { pub readonly spots: List<Spot> }
 
 spec fn flows_to(from: Spot, to: Spot) -> Bool {
   to.y >= from.y and (to.x - from.x).abs() + (to.y - from.y) == 1
+}
+
+pub spec fn Route.is_inside(self, frame: Frame) -> Bool {
+  every spot in @spots { frame.has(spot) }
 }
 
 pub fn Route.new(start: Spot) -> Route { Route { spots: [start] } }
