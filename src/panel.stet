@@ -10,8 +10,10 @@ import ./noise { Noise }
 import ./paintwork { Paintwork }
 import ./rain { Terrain }
 import ./relief { Relief }
-import ./rust { Rust }
-import ./stains { Rates, Stains, supply }
+import ./route { Route }
+import ./runoff { Runoff }
+import ./rust { Depth, Rust }
+import ./stains { Rates, Stains, faded, is_downstream_of_rust, supply }
 
 // The farthest that rust creeps in a year, in millimetres.
 const max_creep: F32 = 1.5
@@ -30,7 +32,13 @@ pub type Panel {
   pub readonly stains: Stains,
   pub readonly grime: List<u32>,     // dirt that water has left on the surface
   pub readonly moisture: List<u16>,  // in the year just past
+  runoff: ProofOnly<Runoff>,         // the trickles of that year
 }
+  // Every layer covers the same pixels.
+  claim identical(@terrain.heights.frame, @frame) and identical(@runoff.frame, @frame)
+  claim @paintwork.pixels.size == @frame.pixel_count() and @rust.depths.size == @frame.pixel_count()
+  claim @stains.amounts.size == @frame.pixel_count() and @grime.size == @frame.pixel_count()
+  claim @moisture.size == @frame.pixel_count()
 
 // Returns the panel at age 0, with its first coats on.
 pub fn Panel.new(description: Description) -> Panel {
@@ -53,6 +61,7 @@ pub fn Panel.new(description: Description) -> Panel {
     stains: Stains.none_yet(frame.pixel_count()),
     rust: Rust.none_yet(frame.pixel_count()),
     moisture: List.filled(frame.pixel_count(), u16(0)),
+    runoff: proof_only(Runoff.none_yet(frame)),
     paintwork: Paintwork.bare(frame.pixel_count()),
   }
 
@@ -81,20 +90,42 @@ fn Panel.chip(edit self) {
 }
 
 fn Panel.rain(edit self, rainfall: F32) {
+  // The trickles that carry the stains are the ones that wet the panel.
+  claim @moisture == @terrain.moisture(rainfall, @runoff.trickles)
+
+  // Each stain fades, and is added to only by one of those trickles, after it has crossed rust.
+  claim every i in 0..@frame.pixel_count() {
+    @stains.amounts[i] >= faded((old @stains).amounts[i])
+      and (@stains.amounts[i] == faded((old @stains).amounts[i])
+        or was_washed(@runoff.routes, @frame, @rust.depths, i))
+  }
+
   supplies = parallel.filled_by(@frame.pixel_count(), index => {
     supply(@rust.depths[index], @paintwork.pixels[index])
   })
 
   @stains.fade()
-  var trickles = List.filled(@frame.pixel_count(), u32(0))
+  var runoff = Runoff.none_yet(@frame)
   var rng = @noise.of(:stains).variant(@age).rng()
   @terrain.rain(rainfall, @noise.of(:rain).variant(@age), route => {
-    for spot in route.spots { trickles[@frame.index(spot)] += 1 }
+    invariant every i in 0..@frame.pixel_count() {
+      @stains.amounts[i] >= faded((old @stains).amounts[i])
+        and (@stains.amounts[i] == faded((old @stains).amounts[i])
+          or was_washed(runoff.routes, @frame, @rust.depths, i))
+    }
+
+    runoff.add(route)
     @stains.wash(@frame, route, supplies, Rates.random(@frame, edit rng))
   })
 
-  @moisture = @terrain.moisture(rainfall, trickles)
+  @moisture = @terrain.moisture(rainfall, runoff.trickles)
+  @runoff = proof_only(runoff)
   for index, edit dirt in @grime { dirt = dirt - dirt / 20 + @moisture[index] }
+}
+
+// Whether one of these routes reaches the pixel at or after a rusty one.
+spec fn was_washed(routes: [Route], frame: Frame, depths: [Depth], index: Int) -> Bool {
+  any route in routes { is_downstream_of_rust(frame, route.spots, depths, index) }
 }
 
 fn Panel.corrode(edit self) {

@@ -18,7 +18,7 @@ const steepest_climb: F32 = 0.6
 const batch_size = 512
 
 pub type Terrain {
-  heights: Field,
+  pub readonly heights: Field,
   rounded: Field,                // the heights as a bead of water feels them
   drift: Field,                  // how far water is drawn to the right as it falls by 1
   pub readonly exposure: Field,  // the share of the rain that lands on each pixel

@@ -16,6 +16,10 @@ pub spec fn Route.is_inside(self, frame: Frame) -> Bool {
   every spot in @spots { frame.has(spot) }
 }
 
+pub spec fn Route.crosses(self, frame: Frame, index: Int) -> Bool {
+  any k in 0..@spots.size { frame.index(@spots[k]) == index }
+}
+
 pub fn Route.new(start: Spot) -> Route { Route { spots: [start] } }
 
 pub fn Route.end(self) -> Spot { @spots[@spots.size - 1] }

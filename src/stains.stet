@@ -41,6 +41,7 @@ pub fn supply(depth: Depth, coats: Coats) -> u16 {
 pub fn Stains.wash(edit self, frame: Frame, route: Route, supplies: [u16], rates: Rates) {
   require frame.pixel_count() == @amounts.size, supplies.size == @amounts.size
   claim @amounts.size == (old @amounts).size
+  claim every i in 0..@amounts.size { @amounts[i] >= (old @amounts)[i] }
 
   // A pixel is stained only if the trickle crossed it, at or after some rust.
   claim every i in 0..@amounts.size {
@@ -59,7 +60,12 @@ pub fn Stains.wash(edit self, frame: Frame, route: Route, supplies: [u16], rates
   }
 }
 
-spec fn is_downstream_of_rust(frame: Frame, spots: [Spot], supplies: [u16], index: Int) -> Bool {
+pub spec fn is_downstream_of_rust(
+  frame: Frame,
+  spots: [Spot],
+  supplies: [u16],
+  index: Int,
+) -> Bool {
   any k in 0..spots.size {
     frame.index(spots[k]) == index and any j in 0..k + 1 { supplies[frame.index(spots[j])] > 0 }
   }
@@ -68,9 +74,15 @@ spec fn is_downstream_of_rust(frame: Frame, spots: [Spot], supplies: [u16], inde
 // Sun and rain take away a share of every stain each year.
 pub fn Stains.fade(edit self) {
   claim @amounts.size == (old @amounts).size
-  claim every i in 0..@amounts.size { @amounts[i] <= (old @amounts)[i] }
+  claim every i in 0..@amounts.size { @amounts[i] == faded((old @amounts)[i]) }
 
-  for edit amount in @amounts { amount -= amount / 20 }
+  for edit amount in @amounts { amount = faded(amount) }
+}
+
+pub fn faded(amount: u32) -> u32 {
+  claim result <= amount
+
+  amount - amount / 20
 }
 
 pub fn Stains.clear_at(edit self, index: Int) { @amounts[index] = 0 }
