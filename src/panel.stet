@@ -12,7 +12,7 @@ import ./rain { Terrain }
 import ./relief { Relief }
 import ./route { Route }
 import ./runoff { Runoff }
-import ./rust { Depth, Rust }
+import ./rust { Depth, Rust, creep_adds_a_step, has_spread_from }
 import ./stains { Rates, Stains, faded, is_downstream_of_rust, supply }
 
 // The farthest that rust creeps in a year, in millimetres.
@@ -137,17 +137,43 @@ fn Panel.corrode(edit self) {
     if @moisture[i] == 0 { @rust.depths[i] == (old @rust).depths[i] }
   }
 
+  // Rust never goes away, and all steel that's bare and wet has some.
+  claim every i in 0..@rust.depths.size {
+    @rust.depths[i] >= (old @rust).depths[i]
+      and if @moisture[i] > 0 and @paintwork.pixels[i].films.size == 0 { @rust.depths[i] > 0 }
+  }
+
+  // Any other new rust has crept there, from that steel or from older rust.
+  claim has_spread_from(@rust.depths, (old self).sources(), @frame, creep_passes(@frame))
+
+  spec sources = @sources()
   @rust.corrode(@paintwork.pixels, @moisture)
 
-  // Rust creeps a pixel at a time, so a finer picture takes more passes to go as far.
-  passes = (max_creep * @frame.pixels_per_mm).ceil().to_int() else panic("the detail is finite")
+  passes = creep_passes(@frame)
   for pass in 0..passes {
+    invariant has_spread_from(@rust.depths, sources, @frame, pass)
+
+    spec before = @rust.depths
     luck = @noise.of(:creep).variant(@age).variant(pass)
     @rust.creep(@frame, @moisture, index => {
       distance = min(@creep_speeds.values[index] * F32(@moisture[index]) / 100, max_creep)
       luck.variant(index).white(vec2(0, 0)) < distance * @frame.pixels_per_mm / F32(passes)
     })
+
+    proof creep_adds_a_step(before, @rust.depths, sources, @frame, pass)
   }
+}
+
+// Rust creeps a pixel at a time, so a finer picture takes more passes to go as far.
+fn creep_passes(frame: Frame) -> Size {
+  Size((max_creep * frame.pixels_per_mm).ceil().to_int() else panic("the detail is finite"))
+}
+
+// For each pixel, whether rust can spread from it: it's rusty already, or is bare and wet.
+spec fn Panel.sources(self) -> [Bool] {
+  range_list(0, @frame.pixel_count()).map(i => {
+    @rust.depths[i] > 0 or (@moisture[i] > 0 and @paintwork.pixels[i].films.size == 0)
+  })
 }
 
 spec fn Panel.has_wet_steel(self) -> Bool {

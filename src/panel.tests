@@ -220,3 +220,10 @@ test "the picture is rusty where the rust mask says, in the open and through pai
   expect_of(rust, it => 0 < it.level <= 32 and not it.is_bare, it => it.warming < 0.2)
   expect_of(rust, it => it.level == 255 and it.is_bare, it => it.darkening > 0.2)
 }
+
+test creep_passes {
+  Frame { width: 1, height: 1, pixels_per_mm: 0.25 } => 1
+  Frame { width: 1, height: 1, pixels_per_mm: 1 }    => 2
+  Frame { width: 1, height: 1, pixels_per_mm: 2 }    => 3
+  Frame { width: 1, height: 1, pixels_per_mm: 4 }    => 6
+}

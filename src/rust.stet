@@ -1,4 +1,6 @@
 // Where the steel has rusted, and the only two ways that it can.
+part proofs/rust
+
 import parallel
 import ./coats { Coats }
 import ./frame { Frame }
@@ -30,6 +32,9 @@ pub fn Rust.corrode(edit self, coats: [Coats], moisture: [u16]) {
   }
 
   claim every i in 0..@depths.size { @depths[i] >= (old @depths)[i] }
+  claim every i in 0..@depths.size {
+    if moisture[i] == 0 { @depths[i] == (old @depths)[i] }
+  }
 
   @depths = parallel.filled_by(@depths.size, index => {
     corroded(@depths[index], coats[index].is_bare(), moisture[index])
@@ -59,6 +64,14 @@ pub fn Rust.creep(edit self, frame: Frame, moisture: [u16], yields: pure fn(Int)
   })
 }
 
+fn Rust.is_beside_rust(self, frame: Frame, index: Int) -> Bool {
+  spot = frame.spot(index)
+  (spot.y > 0 and @depths[index - 1] > 0)
+    or (spot.y < frame.height - 1 and @depths[index + 1] > 0)
+    or (spot.x > 0 and @depths[index - frame.height] > 0)
+    or (spot.x < frame.width - 1 and @depths[index + frame.height] > 0)
+}
+
 spec fn touches_rust(depths: [Depth], frame: Frame, index: Int) -> Bool {
   x = index / frame.height
   y = index % frame.height
@@ -69,13 +82,36 @@ spec fn touches_rust(depths: [Depth], frame: Frame, index: Int) -> Bool {
 }
 
 spec fn is_rusty(depths: [Depth], frame: Frame, x: Int, y: Int) -> Bool {
-  0 <= x < frame.width and 0 <= y < frame.height and depths[x * frame.height + y] > 0
+  0 <= x < frame.width and 0 <= y < frame.height and (depths.get(x * frame.height + y) else 0) > 0
 }
 
-fn Rust.is_beside_rust(self, frame: Frame, index: Int) -> Bool {
-  spot = frame.spot(index)
-  (spot.y > 0 and @depths[index - 1] > 0)
-    or (spot.y < frame.height - 1 and @depths[index + 1] > 0)
-    or (spot.x > 0 and @depths[index - frame.height] > 0)
-    or (spot.x < frame.width - 1 and @depths[index + frame.height] > 0)
+// Whether a chain of rusty pixels, each touching the next, leads from this one to a source in at
+// most `steps` steps.
+pub spec fn leads_to_source(
+  depths: [Depth],
+  sources: [Bool],
+  frame: Frame,
+  x: Int,
+  y: Int,
+  steps: Int,
+) -> Bool {
+  decreases steps
+
+  if not is_rusty(depths, frame, x, y) { return false }
+  if sources.get(x * frame.height + y) == true { return true }
+
+  steps > 0
+    and (leads_to_source(depths, sources, frame, x - 1, y, steps - 1)
+      or leads_to_source(depths, sources, frame, x + 1, y, steps - 1)
+      or leads_to_source(depths, sources, frame, x, y - 1, steps - 1)
+      or leads_to_source(depths, sources, frame, x, y + 1, steps - 1))
+}
+
+// Whether all the rust has such a chain.
+pub spec fn has_spread_from(depths: [Depth], sources: [Bool], frame: Frame, steps: Int) -> Bool {
+  every i in 0..depths.size {
+    if depths[i] > 0 {
+      leads_to_source(depths, sources, frame, i / frame.height, i % frame.height, steps)
+    }
+  }
 }
