@@ -56,6 +56,8 @@ pub fn creep_speed(steel: Noise, point: Vec2) -> F32 {
 
 // Gives the panel a year's knocks and scratches. Most of them land on edges.
 pub fn knock(edit paintwork: Paintwork, edges: Field, noise: Noise, edit rng: Rng) {
+  claim paintwork.is_worn_from(old paintwork)
+
   frame = edges.frame
   size = frame.size()
   for _ in 0..times(size.x * size.y / 900, edit rng) {
@@ -84,6 +86,8 @@ fn times(expected: F32, edit rng: Rng) -> Int {
 
 // A chip is deepest in the middle, so the lower coats show as rims around it.
 fn chip(edit paintwork: Paintwork, frame: Frame, noise: Noise, center: Vec2, radius: F32) {
+  claim paintwork.is_worn_from(old paintwork)
+
   reach = vec2(radius, radius) * 2
   frame.for_each_between(center - reach, center + reach, index => {
     point = frame.point(index)

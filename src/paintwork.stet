@@ -17,12 +17,22 @@ pub fn Paintwork.bare(pixel_count: Size) -> Paintwork {
 }
 
 // The coat that can be seen on each pixel.
-pub fn Paintwork.tops(self) -> List<CoatNumber?> { parallel.map(@pixels, coats => coats.top()) }
+pub fn Paintwork.tops(self) -> List<CoatNumber?> {
+  claim result.size == @pixels.size
+  claim every i in 0..@pixels.size { result[i] == top_of(@pixels[i]) }
+
+  parallel.map(@pixels, coats => coats.top())
+}
+
+pub spec fn top_of(coats: Coats) -> CoatNumber? {
+  if coats.films.size == 0 { none } else { coats.films[coats.films.size - 1].coat }
+}
 
 // `grips` has the new coat's grip on each pixel, or none where the brush doesn't go.
 pub fn Paintwork.apply(edit self, paint: Paint, grips: [u32?]) {
   require grips.size == @pixels.size
   claim @pixels.size == (old @pixels).size
+  claim identical(@applied, old @applied + [paint])
 
   // The new coat goes on top of what each pixel had.
   claim every i in 0..@pixels.size {
@@ -44,6 +54,13 @@ pub fn Paintwork.apply(edit self, paint: Paint, grips: [u32?]) {
 spec fn is_worn_from(now: Coats, before: Coats) -> Bool {
   now.films.size <= before.films.size
     and every k in 0..now.films.size { now.films[k].coat == before.films[k].coat }
+}
+
+// The same of every pixel.
+pub spec fn Paintwork.is_worn_from(self, before: Paintwork) -> Bool {
+  identical(@applied, before.applied)
+    and @pixels.size == before.pixels.size
+    and every i in 0..@pixels.size { is_worn_from(@pixels[i], before.pixels[i]) }
 }
 
 pub fn Paintwork.wear_at(edit self, index: Int, amount: u32) {

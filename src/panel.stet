@@ -1,4 +1,6 @@
 // A panel at one age, and how it gets a year older.
+part panel_terms
+
 import parallel
 import shading { vec2 }
 import ./chipping
@@ -7,7 +9,7 @@ import ./description { Area, Description, Paint }
 import ./field { Field }
 import ./frame { Frame }
 import ./noise { Noise }
-import ./paintwork { Paintwork }
+import ./paintwork { Paintwork, top_of }
 import ./rain { Terrain }
 import ./relief { Relief }
 import ./route { Route }
@@ -42,6 +44,10 @@ pub type Panel {
 
 // Returns the panel at age 0, with its first coats on.
 pub fn Panel.new(description: Description) -> Panel {
+  claim result.age == 0 and result.rust.is_absent()
+  claim every amount in result.stains.amounts { amount == 0 }
+  claim identical(result.paintwork.applied, description.paints.filter(paint => paint.at_age == 0))
+
   frame = description.frame
   relief = Relief.new(description)
   noise = Noise.new(description.seed)
@@ -70,16 +76,68 @@ pub fn Panel.new(description: Description) -> Panel {
 }
 
 pub fn Panel.pass_year(edit self, description: Description) {
+  claim @age == old @age + 1
+
+  // The coats that are due go on in the order they're listed. A pixel keeps its lowest old coats,
+  // and has only new ones above them.
+  claim identical(
+    @paintwork.applied,
+    (old @paintwork).applied + description.paints.filter(paint => paint.at_age == @age),
+  )
+  claim every i in 0..@frame.pixel_count() {
+    every k, film in @paintwork.pixels[i].films {
+      film.coat >= (old @paintwork).applied.size
+        or (k < (old @paintwork).pixels[i].films.size
+          and (old @paintwork).pixels[i].films[k].coat == film.coat)
+    }
+  }
+
+  // The trickles that carry the stains are the ones that wet the panel, in this year's weather.
+  claim @moisture == @terrain.moisture(description.climate_at(old @age).rainfall, @runoff.trickles)
+
+  // Rust never goes away, and changes only where it's damp. All steel that's bare and wet has some.
+  claim every i in 0..@frame.pixel_count() {
+    @rust.depths[i] >= (old @rust).depths[i]
+      and (if @moisture[i] == 0 { @rust.depths[i] == (old @rust).depths[i] })
+      and (if @was_wet_steel(old self, i) { @rust.depths[i] > 0 })
+  }
+
+  // Any other new rust has crept there, from that steel or from older rust.
+  claim has_spread_from(@rust.depths, @sources_since(old self), @frame, creep_passes(@frame))
+
+  // Fresh paint is clean. Elsewhere, a stain is what's left of last year's, unless one of this
+  // year's trickles has reached it after crossing the panel's rust.
+  claim every i in 0..@frame.pixel_count() {
+    if @is_repainted(old self, i) {
+      @stains.amounts[i] == 0 and @grime[i] == 0
+    } else {
+      @stains.amounts[i] == @stain_left(old self, i)
+        or (@stains.amounts[i] > @stain_left(old self, i)
+          and was_washed(@runoff.routes, @frame, (old @rust).depths, i))
+    }
+  }
+
+  // Paint that flakes off takes its grime with it too.
+  claim every i in 0..@frame.pixel_count() {
+    if top_of(@paintwork.pixels[i]) != top_of((old @paintwork).pixels[i]) {
+      @grime[i] <= @moisture[i]
+    }
+  }
+
   before_chipping = @paintwork.tops()
   @chip()
   @freshen(before_chipping)
   @rain(description.climate_at(@age).rainfall)
+  spec sources = @sources()
   @corrode()
   @age += 1
   @apply_due_paints(description)
+  prove sources == @sources_since(old self)
 }
 
 fn Panel.chip(edit self) {
+  claim @paintwork.is_worn_from(old @paintwork)
+
   var rng = @noise.of(:knocks).variant(@age).rng()
   chipping.knock(edit @paintwork, @edges, @noise.of(:knocks), edit rng)
   @paintwork.wear_all(parallel.filled_by(@frame.pixel_count(), index => {
@@ -92,6 +150,7 @@ fn Panel.chip(edit self) {
 fn Panel.rain(edit self, rainfall: F32) {
   // The trickles that carry the stains are the ones that wet the panel.
   claim @moisture == @terrain.moisture(rainfall, @runoff.trickles)
+  claim every i in 0..@frame.pixel_count() { @grime[i] <= (old @grime)[i] + @moisture[i] }
 
   // Each stain fades, and is added to only by one of those trickles, after it has crossed rust.
   claim every i in 0..@frame.pixel_count() {
@@ -121,11 +180,6 @@ fn Panel.rain(edit self, rainfall: F32) {
   @moisture = @terrain.moisture(rainfall, runoff.trickles)
   @runoff = proof_only(runoff)
   for index, edit dirt in @grime { dirt = dirt - dirt / 20 + @moisture[index] }
-}
-
-// Whether one of these routes reaches the pixel at or after a rusty one.
-spec fn was_washed(routes: [Route], frame: Frame, depths: [Depth], index: Int) -> Bool {
-  any route in routes { is_downstream_of_rust(frame, route.spots, depths, index) }
 }
 
 fn Panel.corrode(edit self) {
@@ -169,19 +223,16 @@ fn creep_passes(frame: Frame) -> Size {
   Size((max_creep * frame.pixels_per_mm).ceil().to_int() else panic("the detail is finite"))
 }
 
-// For each pixel, whether rust can spread from it: it's rusty already, or is bare and wet.
-spec fn Panel.sources(self) -> [Bool] {
-  range_list(0, @frame.pixel_count()).map(i => {
-    @rust.depths[i] > 0 or (@moisture[i] > 0 and @paintwork.pixels[i].films.size == 0)
-  })
-}
-
-spec fn Panel.has_wet_steel(self) -> Bool {
-  any i in 0..@moisture.size { @moisture[i] > 0 and @paintwork.pixels[i].films.size == 0 }
-}
-
 // A surface that has just been painted or uncovered is clean.
 fn Panel.freshen(edit self, tops_before: [CoatNumber?]) {
+  claim every i in 0..@frame.pixel_count() {
+    if top_of(@paintwork.pixels[i]) == tops_before[i] {
+      @stains.amounts[i] == (old @stains).amounts[i] and @grime[i] == (old @grime)[i]
+    } else {
+      @stains.amounts[i] == 0 and @grime[i] == 0
+    }
+  }
+
   for index, top in @paintwork.tops() {
     if top != tops_before[index] {
       @stains.clear_at(index)
@@ -191,12 +242,21 @@ fn Panel.freshen(edit self, tops_before: [CoatNumber?]) {
 }
 
 fn Panel.apply_due_paints(edit self, description: Description) {
+  claim identical(
+    @paintwork.applied,
+    (old @paintwork).applied + description.paints.filter(paint => paint.at_age == @age),
+  )
+  claim every i in 0..@frame.pixel_count() { @is_only_painted(old self, i) }
+
   for paint in description.paints {
     if paint.at_age == @age { @paint(paint) }
   }
 }
 
 fn Panel.paint(edit self, paint: Paint) {
+  claim identical(@paintwork.applied, (old @paintwork).applied + [paint])
+  claim every i in 0..@frame.pixel_count() { @is_only_painted(old self, i) }
+
   noise = @noise.of(:coats).variant(@paintwork.applied.size)
   grips: List<u32?> = parallel.filled_by(@frame.pixel_count(), index => {
     if not is_brushed(paint.area, @relief, noise, index) { return none }
