@@ -3,6 +3,7 @@ import cli
 import io
 import system
 import ./description { Description }
+import ./history { panel_at }
 import ./line { Mistake }
 import ./masks
 import ./panel { Panel }
@@ -22,6 +23,17 @@ Options is cli.Cli {
 
 type BadInput { message: Text }
 
+// Nothing is written except a snapshot and its folder, so the claims below cover every file.
+claim never uses files except [io.read_text, io.make_folders, io.save]
+claim never uses io.save except [save]
+claim never uses save except [save_snapshot]
+claim never uses save_snapshot except [save_snapshots]
+
+// The history that's shown is the one that was read, whichever ages were asked for.
+claim before save_snapshots(_, description, _) {
+  last read_description returned found and identical(found, description)
+}
+
 fn load(file: cli.File) -> Description {
   text = io.read_text(file.path()) catch e { fail BadInput { message: e.unquoted() } }
   read_description(text) catch Mistake { line, message } {
@@ -38,11 +50,19 @@ fn parse_ages(list: Str, last_age: Int) -> List<Int> {
 }
 
 fn save(folder: Path, name: Str, contents: [u8]) {
+  claim before io.save(_, saved, _) { saved == contents }
+
   io.save("{folder}/{name}", contents, durable: false)
   Console.print(name)
 }
 
 fn save_snapshot(folder: Path, panel: Panel) {
+  // The picture and its masks are all drawn from this one panel, and from nothing else.
+  claim before save(_, _, contents) {
+    contents == picture.draw(panel)
+      or any layer in masks.layers(panel) { contents == masks.draw(panel, layer) }
+  }
+
   stem = "age-{panel.age.zero_pad(3)}"
   save(folder, "{stem}.ppm", picture.draw(panel))
   for layer in masks.layers(panel) {
@@ -51,8 +71,24 @@ fn save_snapshot(folder: Path, panel: Panel) {
 }
 
 fn save_snapshots(folder: Path, description: Description, ages: [Int]) {
+  // An extra snapshot can't alter the history, since `panel_at` isn't told of any.
+  claim before save_snapshot(_, shown) { identical(panel_at(description, shown.age), some(shown)) }
+
+  // Just the ages that were asked for are saved.
+  claim before save_snapshot(_, shown) { ages.has(shown.age) }
+  claim if succeeds {
+    every age in ages {
+      age < 0 or any save_snapshot(_, shown) returned _ { shown.age == age }
+    }
+  }
+
   var panel = Panel.new(description)
   loop {
+    invariant panel.age >= 0 and identical(panel_at(description, panel.age), some(panel))
+    invariant every age in ages {
+      not (0 <= age < panel.age) or any save_snapshot(_, shown) returned _ { shown.age == age }
+    }
+
     if ages.has(panel.age) { save_snapshot(folder, panel) }
     if ages.all(age => age <= panel.age) { return }
     panel.pass_year(description)
@@ -60,6 +96,9 @@ fn save_snapshots(folder: Path, description: Description, ages: [Int]) {
 }
 
 fn run(options: Options) {
+  // A mistake in the input is found before anything is written.
+  claim if fails BadInput(_) { io.make_folders never called and io.save never called }
+
   description = load(options.panel)
   last_age = description.last_age()
   ages: List<Int> = if options.ages is some(list) { parse_ages(list, last_age) } else { [last_age] }
