@@ -117,6 +117,15 @@ pub fn Panel.pass_year(edit self, description: Description) {
     }
   }
 
+  // A stain grows only where it's wet, and a dry year has no moisture at all.
+  claim every i in 0..@frame.pixel_count() {
+    if @stains.amounts[i] > (old @stains).amounts[i] { @moisture[i] > 0 }
+  }
+
+  claim if description.climate_at(old @age) == :dry {
+    every level in @moisture { level == 0 }
+  }
+
   // Paint that flakes off takes its grime with it too.
   claim every i in 0..@frame.pixel_count() {
     if top_of(@paintwork.pixels[i]) != top_of((old @paintwork).pixels[i]) {
@@ -148,8 +157,18 @@ fn Panel.chip(edit self) {
 }
 
 fn Panel.rain(edit self, rainfall: F32) {
+  proved require 0 <= rainfall <= 2
+
   // The trickles that carry the stains are the ones that wet the panel.
   claim @moisture == @terrain.moisture(rainfall, @runoff.trickles)
+  claim if rainfall == 0 {
+    every level in @moisture { level == 0 }
+  }
+
+  claim every i in 0..@frame.pixel_count() {
+    if was_washed(@runoff.routes, @frame, @rust.depths, i) { @moisture[i] > 0 }
+  }
+
   claim every i in 0..@frame.pixel_count() { @grime[i] <= (old @grime)[i] + @moisture[i] }
 
   // Each stain fades, and is added to only by one of those trickles, after it has crossed rust.
@@ -167,6 +186,7 @@ fn Panel.rain(edit self, rainfall: F32) {
   var runoff = Runoff.none_yet(@frame)
   var rng = @noise.of(:stains).variant(@age).rng()
   @terrain.rain(rainfall, @noise.of(:rain).variant(@age), route => {
+    invariant if rainfall == 0 { runoff.routes.size == 0 }
     invariant every i in 0..@frame.pixel_count() {
       @stains.amounts[i] >= faded((old @stains).amounts[i])
         and (@stains.amounts[i] == faded((old @stains).amounts[i])

@@ -1,7 +1,7 @@
 // Where rain lands, and how it trickles down the panel and around what stands out from it.
 import parallel
 import random { Rng }
-import shading { Vec2, smoothstep, vec2 }
+import shading { Vec2, saturate, smoothstep, vec2 }
 import ./description { Shelter }
 import ./field { Field }
 import ./frame { Frame, Spot }
@@ -23,6 +23,7 @@ pub type Terrain {
   drift: Field,                  // how far water is drawn to the right as it falls by 1
   pub readonly exposure: Field,  // the share of the rain that lands on each pixel
 }
+  claim every share in @exposure.values { 0 <= share <= 1 }
 
 pub fn Terrain.new(heights: Field, shelters: [Shelter], noise: Noise) -> Terrain {
   frame = heights.frame
@@ -37,13 +38,15 @@ pub fn Terrain.new(heights: Field, shelters: [Shelter], noise: Noise) -> Terrain
 
 // No rain lands inside a shelter, and it builds up over the 15 mm outside.
 fn exposure(shelters: [Shelter], point: Vec2) -> F32 {
+  claim 0 <= result <= 1
+
   var share: F32 = 1
   for shelter in shelters {
     outside = (point - shelter.center).abs() - shelter.size / 2
     share *= smoothstep(0, 15, max(outside.x, outside.y))
   }
 
-  share
+  saturate(share)  // Rounding could take it just over 1.
 }
 
 // Water clings to the underside of an obstacle, and follows it to its lowest point. Under a level
@@ -62,6 +65,8 @@ fn drift(slope: Vec2, noise: Noise, point: Vec2) -> F32 {
 
 // Passes a year's trickles to `visit`, from left to right. `rainfall` is 1 in a wet year.
 pub fn Terrain.rain(self, rainfall: F32, year: Noise, visit: fn(Route)) {
+  if rainfall == 0 { return }
+
   frame = @heights.frame
   share = rainfall * usual_trickles / (mean_trickle_length * frame.pixels_per_mm)
   count = (F32(frame.pixel_count()) * share).ceil().to_int() else panic("rainfall is finite")
@@ -147,10 +152,31 @@ fn Terrain.way_around(self, spot: Spot) -> Step? {
 // How wet each pixel is over a year, where 100 is about usual for the open sheet in a wet one.
 // `trickles` counts those that crossed each pixel. Hollows are slow to dry.
 pub fn Terrain.moisture(self, rainfall: F32, trickles: [u32]) -> List<u16> {
+  proved require 0 <= rainfall <= 2
+  claim result.size == trickles.size
+  claim every i in 0..trickles.size {
+    if trickles[i] > 0 { result[i] > 0 }
+  }
+
+  claim every i in 0..trickles.size {
+    if trickles[i] == 0 and (rainfall == 0 or @exposure.values[i] == 0) { result[i] == 0 }
+  }
+
   parallel.filled_by(trickles.size, index => {
-    running = (F32(trickles[index]) / usual_trickles).sqrt()
     hollow = smoothstep(0, 0.6, @rounded.values[index] - @heights.values[index])
-    level = (rainfall * @exposure.values[index] * 45 + running * 55) * (1 + hollow * 0.9)
-    u16(level.ceil().to_int_clamped(0, 1000))  // A pixel can only be so wet.
+    wetness(rainfall * @exposure.values[index], trickles[index], hollow)
   })
+}
+
+fn wetness(rain: F32, trickles: u32, hollow: F32) -> u16 {
+  proved require 0 <= rain <= 3, 0 <= hollow <= 2
+  claim if trickles > 0 { result > 0 }
+  claim if trickles == 0 and rain == 0 { result == 0 }
+
+  running = (F32(trickles) / usual_trickles).sqrt()
+  prove if trickles == 0 { running == 0 }
+  level = (rain * 45 + running * 55) * (1 + hollow * 0.9)
+  prove if trickles == 0 and rain == 0 { rain * 45 + running * 55 == 0 }
+  prove if trickles == 0 and rain == 0 { level == 0 }
+  u16(level.ceil().to_int_clamped(0, 1000))  // A pixel can only be so wet.
 }
