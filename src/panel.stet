@@ -15,7 +15,10 @@ import ./relief { Relief }
 import ./route { Route }
 import ./runoff { Runoff }
 import ./rust { Depth, Rust, creep_adds_a_step, has_spread_from }
-import ./stains { Rates, Stains, faded, is_downstream_of_rust, supply }
+import ./stains {
+  Rates, Stains, downstream_is_lower, faded, is_downstream_of_rust, is_level_with_or_below_rust,
+  supply,
+}
 
 // The farthest that rust creeps in a year, in millimetres.
 const max_creep: F32 = 1.5
@@ -41,6 +44,10 @@ pub type Panel {
   claim @paintwork.pixels.size == @frame.pixel_count() and @rust.depths.size == @frame.pixel_count()
   claim @stains.amounts.size == @frame.pixel_count() and @grime.size == @frame.pixel_count()
   claim @moisture.size == @frame.pixel_count()
+  // There's never a stain without rust, or above all of it.
+  claim every i in 0..@stains.amounts.size {
+    if @stains.amounts[i] > 0 { is_level_with_or_below_rust(@frame, @rust.depths, i) }
+  }
 
 // Returns the panel at age 0, with its first coats on.
 pub fn Panel.new(description: Description) -> Panel {
@@ -196,6 +203,16 @@ fn Panel.rain(edit self, rainfall: F32) {
     runoff.add(route)
     @stains.wash(@frame, route, supplies, Rates.random(@frame, edit rng))
   })
+
+  prove every i in 0..@frame.pixel_count() {
+    every route in runoff.routes {
+      if is_downstream_of_rust(@frame, route.spots, @rust.depths, i) {
+        is_level_with_or_below_rust(@frame, @rust.depths, i)
+      }
+    }
+  } by {
+    downstream_is_lower(@frame, route, @rust.depths, i)
+  }
 
   @moisture = @terrain.moisture(rainfall, runoff.trickles)
   @runoff = proof_only(runoff)

@@ -1,7 +1,9 @@
 // Rust that water has carried down the panel and left on its surface.
+part proofs/stains
+
 import random { Rng }
 import ./coats { Coats }
-import ./frame { Frame, Spot }
+import ./frame { Frame, Spot, index_finds_the_spot }
 import ./route { Route }
 import ./rust { Depth }
 
@@ -69,6 +71,10 @@ pub spec fn is_downstream_of_rust(
   any k in 0..spots.size {
     frame.index(spots[k]) == index and any j in 0..k + 1 { supplies[frame.index(spots[j])] > 0 }
   }
+}
+
+pub spec fn is_level_with_or_below_rust(frame: Frame, depths: [Depth], index: Int) -> Bool {
+  any j in 0..depths.size { depths[j] > 0 and j % frame.height <= index % frame.height }
 }
 
 // Sun and rain take away a share of every stain each year.
