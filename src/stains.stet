@@ -86,9 +86,10 @@ pub fn Stains.fade(edit self) {
 }
 
 pub fn faded(amount: u32) -> u32 {
-  claim result <= amount
+  // Every stain gets fainter, but only by a little.
+  claim if amount == 0 { result == 0 } else { amount * 9 / 10 <= result < amount }
 
-  amount - amount / 20
+  amount - amount.ceil_div(20)
 }
 
 pub fn Stains.clear_at(edit self, index: Int) { @amounts[index] = 0 }

@@ -24,3 +24,9 @@ test "water that misses the rust leaves no stain" {
   route = route_from(Spot { x: 0, y: 0 }, [:down, :down, :down])
   expect washed(route, Spot { x: 1, y: 1 }).all(amount => amount == 0)
 }
+
+test "even the faintest stain fades away in the end" {
+  var stains = Stains { amounts: [1, 19, 20, 34_000] }
+  for _ in 0..200 { stains.fade() }
+  expect stains.amounts == [0, 0, 0, 0]
+}
