@@ -8,7 +8,7 @@ import ./line { Mistake }
 import ./masks
 import ./panel { Panel }
 import ./picture
-import ./reading { read_description }
+import ./reading { decode, read_description }
 
 // Ages a painted metal panel, and saves a lit picture and a mask of each layer at each age.
 data Options {
@@ -24,7 +24,7 @@ Options is cli.Cli {
 type BadInput { message: Text }
 
 // Nothing is written except a snapshot and its folder, so the claims below cover every file.
-claim never uses files except [io.read_text, io.make_folders, io.save]
+claim never uses files except [io.read, io.make_folders, io.save]
 claim never uses io.save except [save]
 claim never uses save except [save_snapshot]
 claim never uses save_snapshot except [save_snapshots]
@@ -35,8 +35,8 @@ claim before save_snapshots(_, description, _) {
 }
 
 fn load(file: cli.File) -> Description {
-  text = io.read_text(file.path()) catch e { fail BadInput { message: e.unquoted() } }
-  read_description(text) catch Mistake { line, message } {
+  contents = io.read(file.path()) catch e { fail BadInput { message: e.unquoted() } }
+  read_description(decode(contents)) catch Mistake { line, message } {
     place = if line is some(number) { "{file.text()}:{number}" } else { file.text() }
     fail BadInput { message: "{place}: {message}" }
   }

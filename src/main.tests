@@ -144,6 +144,23 @@ test "bad input is explained, and nothing is written" with scenarios {
   })
 }
 
+test "a letter in another encoding is pointed out by its line" with scenarios {
+  with_tool(() => {
+    write_file("latin", concat(["panel 9 9\n\nplate 4 4 8 8 CAF", [0xc9], "\nyears 1 wet"]))
+    expect run_command("latin -o out") == refusal("latin:3: it isn't UTF-8 text")
+  })
+}
+
+test "a coat's name that's too long for a file is refused before anything is written"
+    with scenarios {
+  with_tool(() => {
+    write_file("long", "panel 9 9\npaint {"a".repeat(each(201, 300))} #ffffff")
+    expect run_command("long -o out")
+      == refusal("long:2: a coat's name can have at most 200 characters")
+    expect read_file_bytes("out/age-000.ppm") is none
+  })
+}
+
 test "a folder that can't be made ends the run with 1" with scenarios {
   with_tool(() => { expect run_command("tank -o tank").exit_code == 1 })
 }

@@ -11,7 +11,18 @@ const max_length: F32 = 100_000
 const max_years_in_spell = 1000
 const max_fasteners_in_line = 10_000
 
+// A file's name has room for 255 bytes, and a mask's also gives its age and the coat's number.
+const max_name_size = 200
+
 const name_letters = ascii_set_where(c => c is 'a'..='z' | 'A'..='Z' | '0'..='9' | '-' | '_')
+
+pub fn decode(file: [u8]) -> Str {
+  file.utf8() else {
+    index = file.split('\n').list().find_where(line => line.utf8() is none)
+      else panic("a character never spans two lines")
+    fail Mistake { line: index + 1, message: "it isn't UTF-8 text" }
+  }
+}
 
 pub fn read_description(text: Str) -> Description {
   var description: Description? = none
@@ -151,6 +162,10 @@ fn read_extent(edit line: Line) -> Vec2 { vec2(read_size(edit line), read_size(e
 
 fn read_paint(edit line: Line, at_age: Int) -> Paint {
   name = line.read<Text>("a name made of letters, digits, - and _", parse_name)
+  if name.size > max_name_size {
+    fail line.mistake("a coat's name can have at most {max_name_size} characters")
+  }
+
   color = line.read<Rgb>("a color such as #8a3324", parse_color)
   Paint { name, color, area: read_area(edit line), at_age }
 }

@@ -85,3 +85,22 @@ test "a damaged description is read or explained, and never crashes" (at: u16, b
     return
   }
 }
+
+test "a stray word or byte is blamed on its own line, whichever that is" {
+  lines = every_statement.lines()
+  bad = each(0..lines.size)
+  stray: List<u8> = if each(true, false) { copy " ?".bytes } else { [0xff] }
+  var file = copy "# Comments and blank lines count too.\n\n".bytes
+  for index, line in lines {
+    file.extend(line)
+    if index == bad { file.extend(stray) }
+    file.extend("\r\n")
+  }
+
+  _ = read_description(decode(file)) catch mistake {
+    expect mistake.line == bad + 3
+    return
+  }
+
+  expect false
+}
