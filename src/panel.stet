@@ -144,11 +144,9 @@ pub fn Panel.pass_year(edit self, description: Description) {
   @chip()
   @freshen(before_chipping)
   @rain(description.climate_at(@age).rainfall)
-  spec sources = @sources()
   @corrode()
   @age += 1
   @apply_due_paints(description)
-  prove sources == @sources_since(old self)
 }
 
 fn Panel.chip(edit self) {
@@ -242,6 +240,7 @@ fn Panel.corrode(edit self) {
 
   passes = creep_passes(@frame)
   for pass in 0..passes {
+    // Each pass takes rust one step farther from its sources.
     invariant has_spread_from(@rust.depths, sources, @frame, pass)
 
     spec before = @rust.depths

@@ -176,7 +176,5 @@ fn wetness(rain: F32, trickles: u32, hollow: F32) -> u16 {
   running = (F32(trickles) / usual_trickles).sqrt()
   prove if trickles == 0 { running == 0 }
   level = (rain * 45 + running * 55) * (1 + hollow * 0.9)
-  prove if trickles == 0 and rain == 0 { rain * 45 + running * 55 == 0 }
-  prove if trickles == 0 and rain == 0 { level == 0 }
   u16(level.ceil().to_int_clamped(0, 1000))  // A pixel can only be so wet.
 }

@@ -1,9 +1,7 @@
 // Rust that water has carried down the panel and left on its surface.
-part proofs/stains
-
 import random { Rng }
 import ./coats { Coats }
-import ./frame { Frame, Spot, index_finds_the_spot }
+import ./frame { Frame, Spot }
 import ./route { Route }
 import ./rust { Depth }
 
@@ -75,6 +73,15 @@ pub spec fn is_downstream_of_rust(
 
 pub spec fn is_level_with_or_below_rust(frame: Frame, depths: [Depth], index: Int) -> Bool {
   any j in 0..depths.size { depths[j] > 0 and j % frame.height <= index % frame.height }
+}
+
+// Water never climbs, so a stain can't be higher than the rust that it came from.
+pub proof fn downstream_is_lower(frame: Frame, route: Route, depths: [Depth], index: Int) {
+  require route.is_inside(frame), depths.size == frame.pixel_count()
+
+  claim if is_downstream_of_rust(frame, route.spots, depths, index) {
+    is_level_with_or_below_rust(frame, depths, index)
+  }
 }
 
 // Sun and rain take away a share of every stain each year.

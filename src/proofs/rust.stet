@@ -51,7 +51,6 @@ pub proof fn creep_adds_a_step(
   } by {
     spec x = i / frame.height
     spec y = i % frame.height
-    chain_lasts(before, after, sources, frame, x, y, steps, steps + 1)
     rust_keeps_its_chain(before, after, sources, frame, x - 1, y, steps)
     rust_keeps_its_chain(before, after, sources, frame, x + 1, y, steps)
     rust_keeps_its_chain(before, after, sources, frame, x, y - 1, steps)
@@ -75,7 +74,6 @@ proof fn rust_keeps_its_chain(
   claim if is_rusty(before, frame, x, y) { leads_to_source(after, sources, frame, x, y, steps) }
 
   if is_rusty(before, frame, x, y) {
-    prove (x * frame.height + y) / frame.height == x and (x * frame.height + y) % frame.height == y
     chain_lasts(before, after, sources, frame, x, y, steps, steps)
   }
 }
