@@ -55,3 +55,8 @@ test "a mask is black just where there's none of its layer, and lighter where th
   expect_shows(panel, :grime, index => panel.grime[index])
   expect_shows(panel, :water, index => panel.moisture[index])
 }
+
+test "the water mask has room to show a storm, and the trickles in it" {
+  levels = levels_of(draw(aged("panel 40 200 detail 1\nyears 1 stormy"), :water))
+  expect 0 < (levels.min() else 0) < (levels.max() else 0) < 255
+}

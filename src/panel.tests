@@ -25,6 +25,33 @@ test "a coat can go on one kind of part, or on a patch" {
   expect panel.coats_at(20, 75) == [0, 3, 4]
 }
 
+test "rivets are painted with the bolts, and a plate's border with its letters" {
+  panel = aged("""
+    panel 100 100 detail 1
+    plate 50 25 90 40 I
+    rivet 20 75 10
+    flange 70 75 30
+    paint sheet #111111 on sheet
+    paint flange #222222 on flanges
+    paint letter #333333 on letters
+    paint bolt #444444 on bolts
+    """)
+  expect panel.coats_at(40, 75) == [0]
+  expect panel.coats_at(70, 75) == [1]
+  expect panel.coats_at(30, 8) == [2]
+  expect panel.coats_at(20, 75) == [3]
+  expect panel.coats_at(30, 25).is_empty()
+}
+
+test "knocks chip even a flat sheet, and another seed gives other chips" {
+  chips = [1, 2].map(seed => {
+    panel = aged("panel 200 200 detail 0.5 seed {seed}\npaint grey #888888\nyears 4 dry")
+    panel.paintwork.pixels.map(coats => coats.is_bare())
+  })
+
+  expect chips[0].has(true) and chips[1].has(true) and chips[0] != chips[1]
+}
+
 // The share of the chosen pixels that pass a test.
 fn Panel.share(self, among: fn(Int) -> Bool, passes: fn(Int) -> Bool) -> F64 {
   chosen = List.filled_by(@frame.pixel_count(), index => index).filter(index => among(index))

@@ -32,3 +32,15 @@ test "a plate's letters stand out from it" {
   expect heights.at(50, 50) > heights.at(30, 50) > 0
   expect heights.at(50, 20) == 0
 }
+
+test "a plate without lettering is flat, with no border" {
+  heights = heights_with("plate 50 50 90 50")
+  for y in 28..72 { expect heights.at(50, y) == heights.at(50, 50) > 0 }
+}
+
+test "a weld is a narrow bead, all along its line" {
+  heights = heights_with("weld 10 50 90 50")
+  for x in 10..90 {
+    expect heights.at(x, 50) > 1.5 and heights.at(x, 43) == 0 and heights.at(x, 57) == 0
+  }
+}
