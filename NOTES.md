@@ -25,12 +25,15 @@
 - Ages are whole years, up to the end of the history. An age that's given twice is saved once.
 - A picture has at most 16 million pixels, to keep memory to a few gigabytes. Lengths go up to 100 m,
   a `years` line up to 1,000, and a row or ring from 2 to 10,000 fasteners.
+- A description is UTF-8 text. A coat's name has at most 200 characters, to fit in a file's name.
 - The detail is part of the description. Changing it gives a similar panel, but not the same pixels.
 - Each bolt, rivet, flange or plate sits on the fittings listed before it, and may hang off the panel.
 - `on bolts` includes rivets, and `on letters` includes a plate's border. Small letters become capitals.
 - A dry year has no moisture at all, so paint chips and fades but nothing rusts.
 - Repainting hides stains and grime, but doesn't remove rust, which goes on under the new coat.
-- When paint flakes off, its stains and grime go with it. Stains also fade a little each year.
+- When paint flakes off, its stains and grime go with it. Stains also fade a little each year,
+  until nothing is left.
+- Rust creeps at most 1.5 mm in a year, rounded up to whole pixels.
 - Water spills over a ledge after 3 to 11 cm, so it may cross a very large bolt too.
 - A coat has no mask at ages before it was applied.
 - Files of the same names in the output folder are replaced, and others are left alone.

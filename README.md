@@ -51,15 +51,33 @@ millimetres. `X Y` is measured from the top left corner to a thing's center. exa
 
 ## What's proved, and what's tested
 
-Proved:
+Proved, for every panel and every year:
 
-- Corrosion starts on a sound pixel if, and only if, it's bare and wet. Rust creeps only to a damp
-  pixel that touches a rusty one. Working out which pixels are wet is only tested.
-- A trickle's route goes down or sideways, a pixel at a time.
-- A trickle stains only pixels on its route, at or after one that had rust to give. That it does
-  stain them, and is given the panel's own rust, is only tested.
-- Every pixel's coats are in the order they were applied. Paint goes on top, and wears off the top.
+- **Rust.** A new panel has none, and it never goes away. Steel that's bare and wet always rusts, and
+  nothing rusts on a dry pixel. Any other new rust is joined to such steel, or to older rust, by an
+  unbroken chain of rusty pixels no longer than a year's creep. That this is 1.5 mm, rounded up to
+  whole pixels, and that rust does creep and lift the paint, is only tested.
+- **Water.** A trickle goes down or sideways, a pixel at a time, and stays inside the panel. Every
+  pixel that it crosses is wet, and a dry year wets nothing. Where trickles start, how they get
+  around bolts and ledges, and how wet each climate is, are only tested.
+- **Stains.** A stain grows only where one of that year's trickles ran, at or after a pixel where the
+  panel was rusty. Those are the same trickles that wet the panel. No stain is ever above all of the
+  rust. Every other stain gets a little fainter each year, or goes with the paint that flakes off,
+  as its grime does. Fresh paint has no stains or grime. That trickles do leave stains, and that
+  grime gathers where it's wet, is only tested.
+- **Coats.** Every pixel's coats are in the order they were applied. Paint goes on top, and wears off
+  the top. Each coat goes on at its age, and those of one age in the order they're listed. Which
+  pixels a coat covers, and that it chips, edges first, is only tested.
+- **Snapshots.** An extra snapshot never alters the history. Every file is the picture or a mask of
+  the panel at an age that was asked for, and that panel depends on the description and the age
+  alone. A run that succeeds skips no age. Reading `--ages`, and that each snapshot has all of its
+  files under the right names, are only tested.
+- **Mistakes.** If the description or the ages are refused, nothing has been written. Finding the
+  mistakes, and naming their lines, is only tested.
 
-Only tested: that an extra snapshot changes no other file, that the masks agree with the picture,
-that water goes around bolts, that edges chip first, and that mistakes are explained. Indexes and
-arithmetic that aren't proved safe are checked as the program runs. The look was judged by eye.
+The proofs stop at the panel's state, and don't cover reading a description or drawing. Tests take
+the rust, the stains and the grime out of a weathered panel in turn, and check that its picture
+changes where that layer's mask says. They also check the coats' masks against the picture's colors.
+
+The proofs don't rule out a crash: indexes and arithmetic that aren't proved safe are checked as the
+program runs. The look was judged by eye.
