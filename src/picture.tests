@@ -9,3 +9,16 @@ test "paint fades in dry years, and a new coat looks new whatever the panel's ag
   expect colors[1].sum(pixel => pixel.green) > colors[0].sum(pixel => pixel.green) * 3 / 2
   expect colors[2] == colors[0]
 }
+
+// Whether the pixel's surface is a pure gray, before it's lit.
+fn is_gray(panel: Panel, index: Int) -> Bool {
+  color = material(panel, panel.noise.of(:texture), index).color
+  color.r == color.g == color.b
+}
+
+test "rust doesn't show through a coat that has stayed dry" {
+  panel = aged("panel 20 20 detail 1\nyears 2 wet\npaint grey #888888\nyears 3 dry")
+  expect panel.rust.depths.all(depth => depth > 0)
+  expect panel.paintwork.pixels.count(coats => not coats.is_bare()) > 200
+  for index, coats in panel.paintwork.pixels { expect coats.is_bare() or is_gray(panel, index) }
+}
