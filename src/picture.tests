@@ -1,4 +1,6 @@
-import ./samples { aged, pixels_of }
+import ./description { Climate }
+import ./reading { read_description }
+import ./samples { Sample, aged, pixels_of }
 
 test "paint fades in dry years, and a new coat looks new whatever the panel's age" {
   colors = [
@@ -21,4 +23,22 @@ test "rust doesn't show through a coat that has stayed dry" {
   expect panel.rust.depths.all(depth => depth > 0)
   expect panel.paintwork.pixels.count(coats => not coats.is_bare()) > 200
   for index, coats in panel.paintwork.pixels { expect coats.is_bare() or is_gray(panel, index) }
+}
+
+type Weather = List<Climate> where it.size <= 4
+
+test "only water discolors paint, on any panel" (sample: Sample, weather: Weather) {
+  repainted = "{sample.text()}paint grey #888888\n"
+  years = weather.map(climate => "years 1 {climate.name}\n").join("")
+  description = read_description(repainted + years)
+  var panel = aged(repainted)
+  grey = panel.paintwork.pixels[0].top()
+  var has_been_wet = List.filled(panel.frame.pixel_count(), false)
+  for _ in weather {
+    panel.pass_year(description)
+    for index, coats in panel.paintwork.pixels {
+      if panel.moisture[index] > 0 { has_been_wet[index] = true }
+      if coats.top() == grey and not has_been_wet[index] { expect is_gray(panel, index) }
+    }
+  }
 }
