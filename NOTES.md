@@ -31,6 +31,8 @@
 - `on bolts` includes rivets, and `on letters` includes a plate's border. Small letters become capitals.
 - A dry year has no moisture at all, so paint chips and fades but nothing rusts.
 - Repainting hides stains and grime, but doesn't remove rust, which goes on under the new coat.
+- Rust bleeds through the paint above it over eight damp years, counted from the last repainting. That
+  shows in the rust mask, and not in the stain mask.
 - When paint flakes off, its stains and grime go with it. Stains also fade a little each year,
   until nothing is left.
 - Rust creeps at most 1.5 mm in a year, rounded up to whole pixels.

@@ -35,15 +35,16 @@ pub type Panel {
   pub readonly paintwork: Paintwork,
   pub readonly rust: Rust,
   pub readonly stains: Stains,
-  pub readonly grime: List<u32>,     // dirt that water has left on the surface
-  pub readonly moisture: List<u16>,  // in the year just past
-  runoff: ProofOnly<Runoff>,         // the trickles of that year
+  pub readonly grime: List<u32>,       // dirt that water has left on the surface
+  pub readonly moisture: List<u16>,    // in the year just past
+  runoff: ProofOnly<Runoff>,           // the trickles of that year
+  pub readonly damp_years: List<u32>,  // since each pixel was last painted
 }
   // Every layer covers the same pixels.
   claim identical(@terrain.heights.frame, @frame) and identical(@runoff.frame, @frame)
   claim @paintwork.pixels.size == @frame.pixel_count() and @rust.depths.size == @frame.pixel_count()
   claim @stains.amounts.size == @frame.pixel_count() and @grime.size == @frame.pixel_count()
-  claim @moisture.size == @frame.pixel_count()
+  claim @moisture.size == @frame.pixel_count() and @damp_years.size == @frame.pixel_count()
   // There's never a stain without rust, or above all of it.
   claim every i in 0..@stains.amounts.size {
     if @stains.amounts[i] > 0 { is_level_with_or_below_rust(@frame, @rust.depths, i) }
@@ -75,6 +76,7 @@ pub fn Panel.new(description: Description) -> Panel {
     rust: Rust.none_yet(frame.pixel_count()),
     moisture: List.filled(frame.pixel_count(), u16(0)),
     runoff: proof_only(Runoff.none_yet(frame)),
+    damp_years: List.filled(frame.pixel_count(), u32(0)),
     paintwork: Paintwork.bare(frame.pixel_count()),
   }
 
@@ -140,11 +142,17 @@ pub fn Panel.pass_year(edit self, description: Description) {
     }
   }
 
+  // Only the years in which a pixel is wet count as damp, and a new coat starts with none.
+  claim every i in 0..@frame.pixel_count() {
+    @damp_years[i] == if @is_repainted(old self, i) { 0 } else { @damp_years_after(old self, i) }
+  }
+
   before_chipping = @paintwork.tops()
   @chip()
   @freshen(before_chipping)
   @rain(description.climate_at(@age).rainfall)
   @corrode()
+  @count_damp_year()
   @age += 1
   @apply_due_paints(description)
 }
@@ -254,6 +262,14 @@ fn Panel.corrode(edit self) {
   }
 }
 
+fn Panel.count_damp_year(edit self) {
+  claim every i in 0..@frame.pixel_count() { @damp_years[i] == @damp_years_after(old self, i) }
+
+  for index, edit years in @damp_years {
+    if @moisture[index] > 0 { years += 1 }
+  }
+}
+
 // Rust creeps a pixel at a time, so a finer picture takes more passes to go as far.
 fn creep_passes(frame: Frame) -> Size {
   Size((max_creep * frame.pixels_per_mm).ceil().to_int() else panic("the detail is finite"))
@@ -302,6 +318,9 @@ fn Panel.paint(edit self, paint: Paint) {
   before = @paintwork.tops()
   @paintwork.apply(paint, grips)
   @freshen(before)
+  for index, edit years in @damp_years {
+    if grips[index] is not none { years = 0 }
+  }
 }
 
 fn is_brushed(area: Area, relief: Relief, noise: Noise, index: Int) -> Bool {

@@ -24,6 +24,10 @@ spec fn Panel.stain_left(self, before: Panel, index: Int) -> Int {
   if has_flaked { 0 } else { faded(before.stains.amounts[index]) }
 }
 
+spec fn Panel.damp_years_after(self, before: Panel, index: Int) -> Int {
+  Int(before.damp_years[index]) + if @moisture[index] > 0 { 1 } else { 0 }
+}
+
 // Whether one of these routes reaches the pixel at or after a rusty one.
 spec fn was_washed(routes: [Route], frame: Frame, depths: [Depth], index: Int) -> Bool {
   any route in routes { is_downstream_of_rust(frame, route.spots, depths, index) }
@@ -55,7 +59,8 @@ spec fn Panel.is_only_painted(self, before: Panel, index: Int) -> Bool {
     and if films.size == under.size {
       @stains.amounts[index] == before.stains.amounts[index]
         and @grime[index] == before.grime[index]
+        and @damp_years[index] == before.damp_years[index]
     } else {
-      @stains.amounts[index] == 0 and @grime[index] == 0
+      @stains.amounts[index] == 0 and @grime[index] == 0 and @damp_years[index] == 0
     }
 }

@@ -94,8 +94,8 @@ fn clean_material(panel: Panel, noise: Noise, index: Int) -> Material {
     else return if depth > 0 { rust(depth, noise, point) } else { steel(noise, point) }
   applied = panel.paintwork.applied[Int(coat)]
 
-  // Rust slowly bleeds through the paint that lies on it.
-  bleeding = smoothstep(-60, 700, depth) * smoothstep(0, 8, F32(panel.age - applied.at_age))
+  // Rust slowly bleeds through the paint that lies on it, while that's damp.
+  bleeding = smoothstep(-60, 700, depth) * smoothstep(0, 8, F32(panel.damp_years[index]))
   sound = paint(applied, panel.age, noise.variant(coat), point)
   if depth > 0 { stained(sound, bleeding * 0.5) } else { sound }
 }
