@@ -25,6 +25,13 @@ test "a coat can go on one kind of part, or on a patch" {
   expect panel.coats_at(20, 75) == [0, 3, 4]
 }
 
+test "a small touch-up isn't lost, and a thin stripe isn't broken" {
+  dab = aged("panel 100 100 detail 1 seed 4\npaint red #ff0000 on patch 50 50 4 4")
+  expect dab.coats_at(50, 50) == [0]
+  stripe = aged("panel 200 40 detail 1\npaint red #ff0000 on patch 100 20 180 2")
+  for x in 20..180 { expect stripe.coats_at(x, 20) == [0] }
+}
+
 test "rivets are painted with the bolts, and a plate's border with its letters" {
   panel = aged("""
     panel 100 100 detail 1
