@@ -29,6 +29,7 @@
 - The detail is part of the description. Changing it gives a similar panel, but not the same pixels.
 - Each bolt, rivet, flange or plate sits on the fittings listed before it, and may hang off the panel.
 - `on bolts` includes rivets, and `on letters` includes a plate's border. Small letters become capitals.
+- A patch has ragged edges, which stray by at most a quarter of its width or height.
 - A dry year has no moisture at all, so paint chips and fades but nothing rusts.
 - Repainting hides stains and grime, but doesn't remove rust, which goes on under the new coat.
 - Rust bleeds through the paint above it over eight damp years, counted from the last repainting. That
