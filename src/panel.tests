@@ -103,6 +103,11 @@ test "bare steel rusts in the rain, but not under a shelter" {
   for index, depth in panel.rust.depths { expect (depth > 0) == (panel.frame.spot(index).y >= 40) }
 }
 
+test "a panel that's wholly sheltered never rusts" {
+  panel = aged("panel 100 100 detail {each(0.3, 0.333)}\nshelter 50 50 100 100\nyears 2 wet")
+  expect panel.rust.depths.all(depth => depth == 0)
+}
+
 test "rust creeps under the paint, and then pushes it off" {
   wet = aged("{bolted}paint grey #888888\nyears 30 wet")
   dry = aged("{bolted}paint grey #888888\nyears 30 dry")

@@ -21,6 +21,11 @@ test "coats are dated by the years before them" {
   expect [0, 11, 12, 14].map(age => description.climate_at(age)) == [:wet, :wet, :dry, :dry]
 }
 
+test "800 by 400 mm, at 0.6 pixels each, is 480 by 240 pixels" {
+  frame = read_description("panel 800 400 detail 0.6").frame
+  expect (frame.width, frame.height) == (480, 240)
+}
+
 test "a mistake in the panel line is explained" {
   expect mistake_in("") == "0: there's no 'panel WIDTH HEIGHT' line"
   expect mistake_in("\nyears 1 wet") == "2: expected 'panel WIDTH HEIGHT' to come first"
