@@ -26,6 +26,19 @@ test "800 by 400 mm, at 0.6 pixels each, is 480 by 240 pixels" {
   expect (frame.width, frame.height) == (480, 240)
 }
 
+type Millimetres = Int where 4 <= it <= 100_000
+type Hundredths = Int where 25 <= it <= 400
+
+test "a picture is the panel's size, to the nearest pixel" (side: Millimetres, detail: Hundredths) {
+  setting = "detail {detail / 100}.{(detail % 100).zero_pad(2)}"
+  wide = read_description("panel {side} 4 {setting}").frame
+  tall = read_description("panel 4 {side} {setting}").frame
+  expect (wide.width * 100 - side * detail).abs() <= 50 and tall.height == wide.width
+
+  // Every pixel's middle is on the panel.
+  expect wide.point(wide.pixel_count() - 1).x <= F32(side)
+}
+
 test "a mistake in the panel line is explained" {
   expect mistake_in("") == "0: there's no 'panel WIDTH HEIGHT' line"
   expect mistake_in("\nyears 1 wet") == "2: expected 'panel WIDTH HEIGHT' to come first"
