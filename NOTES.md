@@ -26,6 +26,7 @@
 - A picture has at most 16 million pixels, to keep memory to a few gigabytes. Lengths go up to 100 m,
   a `years` line up to 1,000, and a row or ring from 2 to 10,000 fasteners.
 - A description is UTF-8 text. A coat's name has at most 200 characters, to fit in a file's name.
+- A picture's width and height are rounded to the nearest pixel, and are at least 1.
 - The detail is part of the description. Changing it gives a similar panel, but not the same pixels.
 - Each bolt, rivet, flange or plate sits on the fittings listed before it, and may hang off the panel.
 - `on bolts` includes rivets, and `on letters` includes a plate's border. Small letters become capitals.

@@ -65,12 +65,17 @@ fn read_panel(edit line: Line) -> Description {
 
 fn frame_for(width: F32, height: F32, pixels_per_mm: F32) -> Frame? {
   frame = Frame {
-    width: try Side.of(try (width * pixels_per_mm).ceil().to_int()),
-    height: try Side.of(try (height * pixels_per_mm).ceil().to_int()),
+    width: try side_for(width, pixels_per_mm),
+    height: try side_for(height, pixels_per_mm),
     pixels_per_mm,
   }
 
   if frame.pixel_count() <= max_pixels { frame } else { none }
+}
+
+// Counts the pixels whose middles are on the panel. The tiniest panel still gets one.
+fn side_for(length: F32, pixels_per_mm: F32) -> Side? {
+  Side.of(max(try (length * pixels_per_mm - 0.5).ceil().to_int(), 1))
 }
 
 fn read_statement(edit line: Line, edit description: Description) {

@@ -6,7 +6,7 @@ fn mistake_in(text: Str) -> Text {
 test "coats are dated by the years before them" {
   description = read_description("""
     # A tank.
-    panel 30 20.2 seed 9 detail 1
+    panel 30.2 20.7 seed 9 detail 1
     paint primer #ff0000
     years 12 wet
     years 3 dry   # indoors
@@ -33,7 +33,11 @@ test "a picture is the panel's size, to the nearest pixel" (side: Millimetres, d
   setting = "detail {detail / 100}.{(detail % 100).zero_pad(2)}"
   wide = read_description("panel {side} 4 {setting}").frame
   tall = read_description("panel 4 {side} {setting}").frame
-  expect (wide.width * 100 - side * detail).abs() <= 50 and tall.height == wide.width
+  expect tall.height == wide.width
+
+  // These are in hundredths of a pixel. An F32 is good to one part in 8 million.
+  exact = side * detail
+  expect (wide.width * 100 - exact).abs() <= 50 + exact / 8_000_000
 
   // Every pixel's middle is on the panel.
   expect wide.point(wide.pixel_count() - 1).x <= F32(side)
