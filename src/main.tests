@@ -43,6 +43,13 @@ test "each age is saved once, in order, with a mask for each coat so far" with s
   })
 }
 
+test "a second --ages adds to the first" with scenarios {
+  with_tool(() => {
+    expect run_command("tank -o out -a 6 -a 10")
+      == CommandResult { stdout: listing("006", all_coats) + listing("010", all_coats) }
+  })
+}
+
 test "the end of the history is the default age" with scenarios {
   with_tool(() => {
     expect run_command("tank -o out") == CommandResult { stdout: listing("010", all_coats) }
