@@ -50,6 +50,27 @@ test "a second --ages adds to the first" with scenarios {
   })
 }
 
+// Age 11 is past the end of the tank's history.
+type Age = Int where 0 <= it <= 11
+type Ages = List<Age> where 1 <= it.size <= 2
+type AgeOptions = List<Ages> where 1 <= it.size <= 3
+
+test "every age on the command line is saved, or the run is refused" (options: AgeOptions)
+    with scenarios {
+  words = options.map(ages => "--ages {ages.map(age => "{age}").join(",")}")
+  asked = Set.of(options.flat_map(ages => copy ages)).keys().sorted()
+  listings = asked.map(age => listing(age.zero_pad(3), all_coats[..if age < 6 { 2 } else { 3 }]))
+  expected = if asked.has(11) {
+    refusal("--ages: expected an age from 0 to 10, but found '11'")
+  } else {
+    CommandResult { stdout: listings.join("") }
+  }
+
+  with_tool(() => {
+    expect run_command("tank -o out {words.join(" ")}") == expected
+  })
+}
+
 test "the end of the history is the default age" with scenarios {
   with_tool(() => {
     expect run_command("tank -o out") == CommandResult { stdout: listing("010", all_coats) }
