@@ -22,7 +22,8 @@
 
 ## Other rules
 
-- Ages are whole years, up to the end of the history. An age that's given twice is saved once.
+- Ages are whole years, up to the end of the history. An age that's given twice is saved once,
+  and a second `--ages` adds to the first.
 - A picture has at most 16 million pixels, to keep memory to a few gigabytes. Lengths go up to 100 m,
   a `years` line up to 1,000, and a row or ring from 2 to 10,000 fasteners.
 - A description is UTF-8 text. A coat's name has at most 200 characters, to fit in a file's name.

@@ -12,9 +12,9 @@ import ./reading { decode, read_description }
 
 // Ages a painted metal panel, and saves a lit picture and a mask of each layer at each age.
 data Options {
-  panel: cli.File,  // the description of the panel and its history
-  out: cli.File,    // the folder for the pictures
-  ages: Text?,      // ages in years, such as 0,10,50 (by default, the end of the history)
+  panel: cli.File,   // the description of the panel and its history
+  out: cli.File,     // the folder for the pictures
+  ages: List<Text>,  // ages in years, such as 0,10,50 (by default, the end of the history)
 }
 
 Options is cli.Cli {
@@ -101,7 +101,8 @@ fn run(options: Options) {
 
   description = load(options.panel)
   last_age = description.last_age()
-  ages: List<Int> = if options.ages is some(list) { parse_ages(list, last_age) } else { [last_age] }
+  asked = options.ages.flat_map(list => parse_ages(list, last_age))
+  ages: List<Int> = if asked.is_empty() { [last_age] } else { asked }
   io.make_folders(options.out.path())
   save_snapshots(options.out.path(), description, ages)
 }
