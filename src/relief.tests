@@ -1,3 +1,4 @@
+import ./frame { Spot }
 import ./reading { read_description }
 
 fn heights_with(fittings: Str) -> Field {
@@ -31,6 +32,28 @@ test "a plate's letters stand out from it" {
   heights = heights_with("plate 50 50 90 50 I")
   expect heights.at(50, 50) > heights.at(30, 50) > 0
   expect heights.at(50, 20) == 0
+}
+
+// Whether a plate's letters are there, and have a gap between them and its border.
+fn is_legible(width: Int, height: Int, lettering: Str) -> Bool {
+  plate =
+    "panel {width} {height} detail 4\nplate {F32(width) / 2} {F32(height) / 2} {width} {height}"
+  blank = Relief.new(read_description("{plate} \"\""))
+  lettered = Relief.new(read_description("{plate} {lettering}"))
+  frame = blank.heights.frame
+  letters = List
+    .filled_by(frame.pixel_count(), index => index)
+    .filter(index => lettered.parts[index] != blank.parts[index])
+  not letters.is_empty() and letters.all(index => {
+    Spot { x, y } = frame.spot(index)
+    [(x - 1, y), (x + 1, y), (x, y - 1), (x, y + 1)].all(((beside_x, beside_y)) => {
+      blank.parts[frame.index(Spot { x: beside_x, y: beside_y })] != :letters
+    })
+  })
+}
+
+test "the letters on a small tag don't run into its border" {
+  expect is_legible(40, 12, `"HELT 7"`)
 }
 
 test "a plate without lettering is flat, with no border" {
