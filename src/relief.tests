@@ -56,6 +56,13 @@ test "the letters on a small tag don't run into its border" {
   expect is_legible(40, 12, `"HELT 7"`)
 }
 
+// On a smaller plate, the gap would be under a pixel wide.
+type PlateSide = Int where 12 <= it <= 60
+
+test "letters keep clear of the border, on any plate" (width: PlateSide, height: PlateSide) {
+  expect is_legible(width, height, each("E", "H,", ",", `"HELT 7"`, "TE EL,"))
+}
+
 test "a plate without lettering is flat, with no border" {
   heights = heights_with("plate 50 50 90 50")
   for y in 28..72 { expect heights.at(50, y) == heights.at(50, 50) > 0 }
