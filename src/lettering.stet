@@ -78,7 +78,9 @@ pub fn Lettering.new(lines: [Text], room: Vec2) -> Lettering {
     }
   }
 
-  scale = min(room.x / (widest + 2), room.y / (height + 2))
+  // A comma's tail hangs below the last line.
+  lowest = max(height / 2, strokes.map(stroke => max(stroke.from.y, stroke.to.y)).max() else 0)
+  scale = min(room.x / (widest + 2), room.y / (lowest * 2 + 2))
   Lettering {
     strokes: strokes.map(stroke => Stroke { from: stroke.from * scale, to: stroke.to * scale }),
     stroke_radius: 0.72 * scale,

@@ -43,8 +43,11 @@ fn Relief.add_plate(edit self, center: Vec2, size: Vec2, lines: [Text]) {
 
   margin = min(size.x, size.y) * 0.16
   lettering = Lettering.new(lines, size - vec2(margin * 3.6, margin * 2))
+
+  // The border stays within the margin, so on a small plate it's nearer the edge.
+  inset = min(2, margin * 0.5)
   @mount(:letters, center, size / 2, offset => {
-    border = margin * 0.14 - (plate_depth(offset, size) - 2 - margin * 0.2).abs()
+    border = margin * 0.14 - (plate_depth(offset, size) - inset - margin * 0.2).abs()
     bevel(max(lettering.depth(offset), border), 1.1) * 1.3
   })
 }
