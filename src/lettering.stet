@@ -6,6 +6,7 @@ pub data Stroke { from: Vec2, to: Vec2 }
 const letter_height: F32 = 6
 const advance: F32 = 6.2
 const line_pitch: F32 = 9.5
+const stroke_radius: F32 = 0.72
 
 // Each word is a path, and each pair of digits is the x and y of a point on it.
 table paths(letter: Char) -> Str? {
@@ -63,28 +64,36 @@ table paths(letter: Char) -> Str? {
 // Small letters are drawn as capitals.
 pub fn can_draw(letter: Char) -> Bool { paths(letter.upper_ascii()) is not none }
 
-pub data Lettering { strokes: List<Stroke>, stroke_radius: F32 }
+// `top` and `left` are on the letters' grid, and `scale` takes that to millimetres.
+pub type Lettering { rows: List<Row>, top: F32, scale: F32 }
+data Row { left: F32, letters: List<List<Stroke>> }
 
 // Sets centered lines of text as large as will fit in `room`, around the origin.
 pub fn Lettering.new(lines: [Text], room: Vec2) -> Lettering {
-  var strokes = List<Stroke>(), widest: F32 = 0
+  var rows = List<Row>(), widest: F32 = 0
   height = F32(lines.size - 1) * line_pitch + letter_height
   for row, line in lines {
     width = F32(line.char_count() - 1) * advance + 4
     widest = max(widest, width)
+    var letters = List<List<Stroke>>()
     for column, letter in line.char_list() {
       corner = vec2(F32(column) * advance - width / 2, F32(row) * line_pitch - height / 2)
-      strokes.append(letter_strokes(letter, corner))
+      letters.push(letter_strokes(letter, corner))
     }
+
+    rows.push(Row { left: -width / 2, letters })
   }
 
   // A comma's tail hangs below the last line.
-  lowest = max(height / 2, strokes.map(stroke => max(stroke.from.y, stroke.to.y)).max() else 0)
+  var lowest = height / 2
+  for stroke in all_strokes(rows) { lowest = max(lowest, max(stroke.from.y, stroke.to.y)) }
+
   scale = min(room.x / (widest + 2), room.y / (lowest * 2 + 2))
-  Lettering {
-    strokes: strokes.map(stroke => Stroke { from: stroke.from * scale, to: stroke.to * scale }),
-    stroke_radius: 0.72 * scale,
-  }
+  Lettering { rows, top: -height / 2, scale }
+}
+
+fn all_strokes(rows: [Row]) -> List<Stroke> {
+  rows.flat_map(row => row.letters.flat_map(strokes => copy strokes))
 }
 
 fn letter_strokes(letter: Char, corner: Vec2) -> List<Stroke> {
@@ -103,10 +112,25 @@ fn letter_strokes(letter: Char, corner: Vec2) -> List<Stroke> {
 
 // How far a point is inside the nearest stroke, which is 0 outside them all.
 pub fn Lettering.depth(self, point: Vec2) -> F32 {
-  var nearest = @stroke_radius * @stroke_radius
-  for stroke in @strokes { nearest = min(nearest, stroke.squared_distance(point)) }
-  if nearest < @stroke_radius * @stroke_radius { @stroke_radius - nearest.sqrt() } else { 0 }
+  // Each letter has a cell to itself, which starts in the gaps above it and to its left.
+  on_grid = point / @scale
+  row = @rows.get(((on_grid.y - @top + 1.25) / line_pitch).floor().to_int_clamped()) else return 0
+  column = ((on_grid.x - row.left + 1.1) / advance).floor().to_int_clamped()
+  strokes = row.letters.get(column) else return 0
+  @depth_in(strokes, point)
 }
+
+fn Lettering.depth_in(self, strokes: [Stroke], point: Vec2) -> F32 {
+  radius = stroke_radius * @scale
+  var nearest = radius * radius
+  for stroke in strokes {
+    nearest = min(nearest, stroke.scaled(@scale).squared_distance(point))
+  }
+
+  if nearest < radius * radius { radius - nearest.sqrt() } else { 0 }
+}
+
+fn Stroke.scaled(self, scale: F32) -> Stroke { Stroke { from: @from * scale, to: @to * scale } }
 
 fn Stroke.squared_distance(self, point: Vec2) -> F32 {
   span = @to - @from
@@ -118,8 +142,19 @@ test "every letter stays inside its room" {
   letter = Char(u8(each(32..127)))
   if not can_draw(letter) { return }
   lettering = Lettering.new(["{letter}{letter}", "{letter}"], vec2(40, 30))
-  for stroke in lettering.strokes {
+  for stroke in all_strokes(lettering.rows).map(stroke => stroke.scaled(lettering.scale)) {
     for end in [stroke.from, stroke.to] { expect end.x.abs() <= 20 and end.y.abs() <= 15 }
+  }
+}
+
+test "looking in one cell gives the same depth as looking at every stroke" {
+  letter = Char(u8(each(32..97)))
+  if not can_draw(letter) { return }
+  lettering = Lettering.new(["{letter}W{letter}", "", "{letter}{letter}"], vec2(40, 50))
+  strokes = all_strokes(lettering.rows)
+  for k in 0..90 * 110 {
+    point = vec2(F32(k % 90 - 45), F32(k / 90 - 55)) / 2
+    expect lettering.depth(point) == lettering.depth_in(strokes, point)
   }
 }
 
