@@ -1,5 +1,5 @@
 // These tests run the real main on a simulated machine.
-import server/scenarios { CommandResult, read_file_bytes, run_command, write_file }
+import server/scenarios { CommandResult, main_host, read_file_bytes, run_command, write_file }
 import ./samples { Sample, aged }
 
 const tank = """
@@ -191,4 +191,17 @@ test "a coat's name that's too long for a file is refused before anything is wri
 
 test "a folder that can't be made ends the run with 1" with scenarios {
   with_tool(() => { expect run_command("tank -o tank").exit_code == 1 })
+}
+
+test "a full disk ends the run with 1, and leaves the old picture whole" with scenarios {
+  with_tool(() => {
+    expect run_command("tank -o out --ages 0").exit_code == 0
+    before = saved("out/age-000.ppm")
+    write_file("tank", "panel 60 60\npaint black #000000")
+    main_host().edit_disk(disk => { disk.free_bytes = 100 })
+    outcome = run_command("tank -o out")
+    expect outcome.exit_code == 1 and outcome.stdout == ""
+    expect outcome.stderr.starts_with("rust: out/age-000.ppm: ")
+    expect saved("out/age-000.ppm") == before
+  })
 }
