@@ -8,6 +8,17 @@
   gets under a coat only from a pixel beside it that was rusty already.
 - **What does an age show when the panel is repainted at that very age?** The fresh paint, just as
   age 0 shows the first coats. Ask for the year before to see what it covered.
+- **Should a run remove the masks of coats that are gone?** Rename or drop a coat and save to the same
+  folder, and its old mask stays beside the new picture, against rule 6. Nothing is deleted for now.
+  The run could remove them, or refuse the folder.
+- **Should overlapping bolts lie level?** A washer is 1.56 times the bolt's size. In a row or ring
+  that's closer than that, each bolt sits on the one before, so they climb like stairs. They could
+  share one level, or be refused.
+- **Does a covered coat fade?** It does, so primer that has just been uncovered looks as chalky as if
+  it had been in the sun all along. It could fade only while it's on top.
+- **Are these mistakes?** They're accepted in silence: a coat that covers nothing, such as `on letters`
+  with no lettering; `detail` or `seed` given twice, where the last counts; and lines that end in a
+  lone CR, where a comment then hides the rest of the file. Each could be refused by its line.
 
 ## Rules that must always hold
 

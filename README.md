@@ -59,12 +59,16 @@ Proved, for every panel and every year:
   whole pixels, and that rust does creep and lift the paint, is only tested.
 - **Water.** A trickle goes down or sideways, a pixel at a time, and stays inside the panel. Every
   pixel that it crosses is wet, and a dry year wets nothing. Where trickles start, how they get
-  around bolts and ledges, and how wet each climate is, are only tested.
+  around bolts and ledges, that a shelter keeps rain off, and how wet each climate is, are only
+  tested.
 - **Stains.** A stain grows only where one of that year's trickles ran, at or after a pixel where the
   panel was rusty. Those are the same trickles that wet the panel. No stain is ever above all of the
   rust. Every other stain gets a little fainter each year, or goes with the paint that flakes off,
   as its grime does. Fresh paint has no stains or grime. That trickles do leave stains, and that
   grime gathers where it's wet, is only tested.
+- **Bleeding.** The picture also tints paint that has rust right under it. That isn't in the stain
+  mask, and the rules for stains don't cover it. It goes by the pixel's wet years since it was last
+  painted, and only that count is proved. That paint which has stayed dry is never tinted is tested.
 - **Coats.** Every pixel's coats are in the order they were applied. Paint goes on top, and wears off
   the top. Each coat goes on at its age, and those of one age in the order they're listed. Which
   pixels a coat covers, and that it chips, edges first, is only tested.
