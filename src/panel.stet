@@ -54,6 +54,7 @@ pub type Panel {
 pub fn Panel.new(description: Description) -> Panel {
   claim result.age == 0 and result.rust.is_absent()
   claim every amount in result.stains.amounts { amount == 0 }
+  claim every years in result.damp_years { years == 0 }
   claim identical(result.paintwork.applied, description.paints.filter(paint => paint.at_age == 0))
 
   frame = description.frame
