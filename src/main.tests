@@ -157,6 +157,39 @@ test "files of the same names are replaced, and others are left alone" with scen
   })
 }
 
+// Every file on the machine, by its path.
+fn all_files() -> Map<Text, List<u8>> {
+  var files = Map<Text, List<u8>>()
+  main_host().edit_disk(disk => { files = disk.files })
+  files
+}
+
+// What the tool says of a folder that has these masks, and wouldn't replace them.
+fn stale_refusal(names: [Text]) -> CommandResult {
+  advice = "this run wouldn't replace this mask, so move it or choose another folder"
+  CommandResult { exit_code: 1, stderr: names.map(name => "rust: out/{name}: {advice}\n").join("") }
+}
+
+test "a folder with masks of coats that are gone is refused, for just their age" with scenarios {
+  with_tool(() => {
+    write_file("blue", "panel 40 30\npaint blue #6f9ba3\nyears 10 wet\n")
+    write_file("out/age-010-coat-1-red.ppm", "old")
+    write_file("out/age-010-coat-2-green.ppm", "old")
+    write_file("out/age-005-coat-1-blue.ppm", "old")
+    write_file("out/age-005-sketch.ppm", "mine")
+    before = all_files()
+    expect run_command("blue --out out --ages 0,10")
+      == stale_refusal(["age-010-coat-1-red.ppm", "age-010-coat-2-green.ppm"])
+    expect all_files() == before
+
+    expect run_command("blue --out out --ages 5")
+      == CommandResult { stdout: listing("005", ["blue"]) }
+    expect saved("out/age-005-coat-1-blue.ppm") != "old".bytes
+    expect saved("out/age-005-sketch.ppm") == "mine".bytes
+    expect saved("out/age-010-coat-1-red.ppm") == "old".bytes
+  })
+}
+
 test "bad input is explained, and nothing is written" with scenarios {
   with_tool(() => {
     write_file("typo", "panel 9 9\nyear 3 wet\n")
