@@ -190,6 +190,60 @@ test "a folder with masks of coats that are gone is refused, for just their age"
   })
 }
 
+// The files in a folder, by their names.
+fn files_in(folder: Str) -> Map<Text, List<u8>> {
+  var files = Map<Text, List<u8>>()
+  for path, contents in all_files() {
+    if path.strip_prefix("{folder}/") is some(name) { files[name] = contents }
+  }
+
+  files
+}
+
+// One name starts with the other, so that a careless match would show.
+table Step | line: Str {
+  red      | "paint red #ff0000"
+  redder   | "paint red-lead #b8502c on patch 0 0 6 6"
+  year     | "years 1 wet"
+}
+
+type Steps = List<Step> where it.size <= 4
+type EarlyAge = Int where 0 <= it <= 2
+type EarlyAges = List<EarlyAge> where 1 <= it.size <= 3
+
+fn write_sample(steps: Steps) {
+  write_file("sample", "panel 6 6\n{steps.map(step => step.line).join("\n")}\nyears 2 wet")
+}
+
+test "after any two runs, an age has just its own files, or the second wrote nothing" (
+  first: (Steps, EarlyAges),
+  second: (Steps, EarlyAges),
+) with scenarios {
+  with_tool(() => {
+    write_sample(first.0)
+    _ = save_ages("out", first.1)
+    before = files_in("out")
+
+    // An empty folder shows what the second run's ages should have.
+    write_sample(second.0)
+    names = save_ages("empty", second.1)
+    strays = before.keys().filter(name => {
+      second.1.any(age => name.starts_with("age-00{age}")) and not names.has(name)
+    })
+
+    outcome = run_command("sample -o out --ages {second.1.map(age => "{age}").join(",")}")
+    var expected = copy before
+    if strays.is_empty() {
+      expect outcome == CommandResult { stdout: names.map(name => "{name}\n").join("") }
+      for name in names { expected[name] = saved("empty/{name}") }
+    } else {
+      expect outcome == stale_refusal(strays.sorted())
+    }
+
+    expect before.size >= 6 and files_in("out") == expected
+  })
+}
+
 test "bad input is explained, and nothing is written" with scenarios {
   with_tool(() => {
     write_file("typo", "panel 9 9\nyear 3 wet\n")
