@@ -8,9 +8,6 @@
   gets under a coat only from a pixel beside it that was rusty already.
 - **What does an age show when the panel is repainted at that very age?** The fresh paint, just as
   age 0 shows the first coats. Ask for the year before to see what it covered.
-- **Should a run remove the masks of coats that are gone?** Rename or drop a coat and save to the same
-  folder, and its old mask stays beside the new picture, against rule 6. Nothing is deleted for now.
-  The run could remove them, or refuse the folder.
 - **Should overlapping bolts lie level?** A washer is 1.56 times the bolt's size. In a row or ring
   that's closer than that, each bolt sits on the one before, so they climb like stairs. They could
   share one level, or be refused.
@@ -28,8 +25,9 @@
 3. Water runs down or sideways, never up, and never jumps.
 4. Every pixel's coats stay in the order they were applied. Paint goes on top, and comes off the top.
 5. Asking for an extra snapshot never changes any other picture or mask.
-6. The masks describe the same panel as the picture.
-7. A mistake in my description is pointed out by its line, and nothing is written.
+6. After a run succeeds, every mask of an age that it saved describes that age's picture.
+7. A mistake in my description is pointed out by its line.
+8. A refused run writes nothing, and no run deletes a file of mine.
 
 ## Other rules
 
@@ -52,4 +50,5 @@
 - Rust creeps at most 1.5 mm in a year, rounded up to whole pixels.
 - Water spills over a ledge after 3 to 11 cm, so it may cross a very large bolt too.
 - A coat has no mask at ages before it was applied.
-- Files of the same names in the output folder are replaced, and others are left alone.
+- A link or a folder with a stale mask's name counts as one. An output folder that can't be listed is
+  refused, with exit 1.

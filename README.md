@@ -20,6 +20,12 @@ Each age gets a lit picture, such as `age-050.ppm`, and a mask for each layer be
 | `age-050-grime.ppm` | heavy dirt |
 | `age-050-water.ppm` | very wet in the year just past |
 
+Files of the same names are replaced, and no file is ever deleted. So if the folder has a name such as
+`age-050-coat-*.ppm`, for an age being saved, that the run wouldn't replace, the folder is refused:
+each such file is named on standard error, nothing is written for any age, and the exit code is 1.
+Move those files, or choose another folder. Other ages and other files don't matter, and mistakes in
+the description or the ages come first.
+
 ## Describing a panel
 
 The panel comes first, then its fittings and shelters, and then its history in order. Lengths are in
@@ -78,6 +84,9 @@ Proved, for every panel and every year:
   files under the right names, are only tested.
 - **Mistakes.** If the description or the ages are refused, nothing has been written. Finding the
   mistakes, and naming their lines, is only tested.
+- **Old masks.** No snapshot is saved until the folder has been searched for stale masks, at all of
+  the ages, and none was found. If one is found, nothing has been written. No run removes a file.
+  Finding the stale masks, and naming them, is only tested.
 
 The proofs stop at the panel's state, and don't cover reading a description or drawing. Tests take
 the rust, the stains and the grime out of a weathered panel in turn, and check that its picture

@@ -3,6 +3,7 @@ import cli
 import io
 import system
 import ./description { Description }
+import ./file_names
 import ./history { panel_at }
 import ./line { Mistake }
 import ./masks
@@ -22,9 +23,11 @@ Options is cli.Cli {
 }
 
 type BadInput { message: Text }
+type StaleMasks { names: List<Text> }
 
-// Nothing is written except a snapshot and its folder, so the claims below cover every file.
-claim never uses files except [io.read, io.make_folders, io.save]
+// Nothing is removed, and nothing is written except a snapshot and its folder, so the claims below
+// cover every file.
+claim never uses files except [io.read, io.list_names, io.make_folders, io.save]
 claim never uses io.save except [save]
 claim never uses save except [save_snapshot]
 claim never uses save_snapshot except [save_snapshots]
@@ -49,6 +52,15 @@ fn parse_ages(list: Str, last_age: Int) -> List<Int> {
   })
 }
 
+// A mask that's left from another description may be the painter's own work, so it's never removed.
+fn check_folder(folder: Path, description: Description, ages: [Int]) {
+  claim if succeeds { file_names.stale_masks returned [] }
+
+  present = io.list_names(folder) catch io.Error { reason: :missing, .. } { [] }
+  names = file_names.stale_masks(present, description, ages)
+  if not names.is_empty() { fail StaleMasks { names } }
+}
+
 fn save(folder: Path, name: Str, contents: [u8]) {
   claim before io.save(_, saved, _) { saved == contents }
 
@@ -60,13 +72,13 @@ fn save_snapshot(folder: Path, panel: Panel) {
   // The picture and its masks are all drawn from this one panel, and from nothing else.
   claim before save(_, _, contents) {
     contents == picture.draw(panel)
-      or any layer in masks.layers(panel) { contents == masks.draw(panel, layer) }
+      or any layer in masks.layers(panel.paintwork.applied) { contents == masks.draw(panel, layer) }
   }
 
-  stem = "age-{panel.age.zero_pad(3)}"
-  save(folder, "{stem}.ppm", picture.draw(panel))
-  for layer in masks.layers(panel) {
-    save(folder, "{stem}-{masks.name(panel, layer)}.ppm", masks.draw(panel, layer))
+  coats = panel.paintwork.applied
+  save(folder, file_names.picture(panel.age), picture.draw(panel))
+  for layer in masks.layers(coats) {
+    save(folder, file_names.mask(panel.age, coats, layer), masks.draw(panel, layer))
   }
 }
 
@@ -99,12 +111,30 @@ fn run(options: Options) {
   // A mistake in the input is found before anything is written.
   claim if fails BadInput(_) { io.make_folders never called and io.save never called }
 
+  // So is a stale mask, at any of the ages that would be saved.
+  claim if fails StaleMasks(_) { io.make_folders never called and io.save never called }
+  claim before save_snapshots(folder, shown, saved_ages) {
+    check_folder(folder, shown, saved_ages) returned _
+  }
+
   description = load(options.panel)
   last_age = description.last_age()
   asked = options.ages.flat_map(list => parse_ages(list, last_age))
   ages: List<Int> = if asked.is_empty() { [last_age] } else { asked }
+  check_folder(options.out.path(), description, ages)
   io.make_folders(options.out.path())
   save_snapshots(options.out.path(), description, ages)
+}
+
+fn report_stale(folder: cli.File, names: [Text]) -> u8 {
+  for name in names {
+    path = system.unquoted_line("{folder.text().trim_suffix("/")}/{name}")
+    Log.line(
+      "rust: {path}: this run wouldn't replace this mask, so move it or choose another folder"
+    )
+  }
+
+  1
 }
 
 fn main() -> u8 {
@@ -112,6 +142,7 @@ fn main() -> u8 {
   run(options) catch failure {
     return match failure {
       BadInput(bad) => io.report(2, "rust: {system.unquoted_line(bad.message)}")
+      StaleMasks(stale) => report_stale(options.out, stale.names)
       io.Error(e) => io.report(1, "rust: {system.unquoted_line(e.unquoted())}")
     }
   }

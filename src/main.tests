@@ -190,6 +190,28 @@ test "a folder with masks of coats that are gone is refused, for just their age"
   })
 }
 
+test "mistakes in the description or the ages come before stale masks" with scenarios {
+  with_tool(() => {
+    write_file("out/age-000-coat-1-red.ppm", "old")
+    write_file("typo", "panel 9 9\nyear 3 wet\n")
+    expect run_command("typo -o out") == refusal("typo:2: there's no statement called 'year'")
+    expect run_command("tank -o out --ages 0,11")
+      == refusal("--ages: expected an age from 0 to 10, but found '11'")
+    expect run_command("tank -o out/ --ages 0") == stale_refusal(["age-000-coat-1-red.ppm"])
+  })
+}
+
+test "a folder that can't be listed isn't taken to be empty" with scenarios {
+  with_tool(() => {
+    write_file("out/age-000-coat-1-red.ppm", "old")
+    before = all_files()
+    main_host().edit_disk(disk => { disk.denied = ["out"] })
+    expect run_command("tank -o out --ages 0")
+      == CommandResult { exit_code: 1, stderr: "rust: out: access is denied\n" }
+    expect all_files() == before
+  })
+}
+
 // The files in a folder, by their names.
 fn files_in(folder: Str) -> Map<Text, List<u8>> {
   var files = Map<Text, List<u8>>()
@@ -284,7 +306,7 @@ test "a full disk ends the run with 1, and leaves the old picture whole" with sc
   with_tool(() => {
     expect run_command("tank -o out --ages 0").exit_code == 0
     before = saved("out/age-000.ppm")
-    write_file("tank", "panel 60 60\npaint black #000000")
+    write_file("tank", "panel 60 60\npaint primer #000000\npaint green #000000")
     main_host().edit_disk(disk => { disk.free_bytes = 100 })
     outcome = run_command("tank -o out")
     expect outcome.exit_code == 1 and outcome.stdout == ""

@@ -1,24 +1,25 @@
 // A gray picture of each layer, in which white means that there's most of it.
 import ./coats { CoatNumber }
+import ./description { Paint }
 import ./panel { Panel }
 import ./picture { grime_strength, stain_strength }
 import ./ppm
 
 pub type Layer = steel | rust | coat(CoatNumber) | stain | grime | water
 
-// The panel's layers so far, from the metal outward.
-pub fn layers(panel: Panel) -> List<Layer> {
-  coats = List.filled_by(panel.paintwork.applied.size, number => Layer.coat(CoatNumber(number)))
+// The layers of a panel that has had these coats, from the metal outward.
+pub fn layers(applied: [Paint]) -> List<Layer> {
+  coats = List.filled_by(applied.size, number => Layer.coat(CoatNumber(number)))
   under: List<Layer> = [:steel, :rust]
   under + coats + [:stain, :grime, :water]
 }
 
 // Coats are numbered as well as named, since two may have the same name.
-pub fn name(panel: Panel, layer: Layer) -> Text {
+pub fn name(applied: [Paint], layer: Layer) -> Text {
   match layer {
     :steel => "steel"
     :rust => "rust"
-    :coat(number) => "coat-{Int(number) + 1}-{panel.paintwork.applied[Int(number)].name}"
+    :coat(number) => "coat-{Int(number) + 1}-{applied[Int(number)].name}"
     :stain => "stain"
     :grime => "grime"
     :water => "water"

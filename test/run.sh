@@ -44,3 +44,15 @@ code=0
 test "$code" = 2
 grep -q "expected a number of years" error
 test ! -e bad
+
+# Every stale mask is named, however many there are and whatever kind of file it is.
+mkdir stale stale/age-025-coat-folder.ppm
+ln -s nowhere stale/age-025-coat-link.ppm
+touch "stale/age-025-coat-$(printf 'caf\351\nlatin').ppm"
+(cd stale && seq -f 'age-025-coat-%g-old.ppm' 5000 | xargs touch)
+ls -A stale > before
+code=0
+"$PROGRAM" valve.panel --out stale --ages 0,25 2> error || code=$?
+test "$code" = 1
+test "$(grep -c '^rust: stale/age-025-coat-.*\.ppm: ' error)" = 5003
+ls -A stale | cmp - before
