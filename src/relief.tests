@@ -18,6 +18,12 @@ test "a fitting sits on those before it" {
   expect both.is_near(flange_height + rivet_height, 0.001)
 }
 
+test "bolts whose washers overlap all stand as high as a lone one" {
+  row = Relief.new(read_description("panel 300 70 detail 1\nbolts 10 19 row 25 35 275 35")).heights
+  lone = heights_with("bolt 50 50 19").at(50, 50)
+  for i in 0..10 { expect row.at(25 + i * 250 / 9, 35) == lone }
+}
+
 test "a seam drawn left to right has the upper sheet on top" {
   heights = heights_with("seam 0 50 100 50")
   expect heights.at(30, 47) > 2 and heights.at(30, 51) == 0
