@@ -1,5 +1,6 @@
 import ./frame { Spot }
 import ./reading { read_description }
+import ./samples { Extent, Features, Rectangle, feature_line }
 
 fn heights_with(fittings: Str) -> Field {
   Relief.new(read_description("panel 100 100 detail 1\n{fittings}")).heights
@@ -22,6 +23,46 @@ test "bolts whose washers overlap all stand as high as a lone one" {
   row = Relief.new(read_description("panel 300 70 detail 1\nbolts 10 19 row 25 35 275 35")).heights
   lone = heights_with("bolt 50 50 19").at(50, 50)
   for i in 0..10 { expect row.at(25 + i * 250 / 9, 35) == lone }
+}
+
+test "fasteners on separate lines stack" {
+  lone = heights_with("bolt 50 50 19").at(50, 50)
+  row = "bolts 2 19 row 50 50 75 50"
+  expect heights_with("bolt 50 50 19\nbolt 75 50 19").at(75, 50) > lone + 2
+  expect heights_with("{row}\n{row}").at(50, 50).is_near(lone * 2, 0.001)
+}
+
+// Where the fasteners of one line go.
+fn centers_of(line: Str) -> List<Vec2> {
+  read_description("panel 9 9\n{line}").fittings.map(fitting => {
+    :bolt(center, _) | :rivet(center, _) = fitting else panic("it's a line of fasteners")
+    center
+  })
+}
+
+type Count = Int where 2 <= it <= 6
+
+test "a row or ring shows the highest of its fasteners, each as it would sit alone" (
+  earlier: Features,
+  count: Count,
+  size: Extent,
+  span: Rectangle,
+) {
+  kind = each("bolt", "rivet")
+  Rectangle { x, y, width, height } = span
+  layout = each("row {x} {y} {width} {height}", "ring {x} {y} {width}")
+  line = "{kind}s {count} {size} {layout}"
+  under = earlier.map(((feature, place)) => "{feature_line(feature, place)}\n").join("")
+  panel = "panel 32 28 detail 1\n{under}"
+  together = Relief.new(read_description(panel + line))
+  alone = centers_of(line).map(center => {
+    Relief.new(read_description("{panel}{kind} {center.x} {center.y} {size}"))
+  })
+
+  for index, part in together.parts {
+    expect together.heights.values[index] == alone.map(one => one.heights.values[index]).max()
+    expect (part == :bolts) == alone.any(one => one.parts[index] == :bolts)
+  }
 }
 
 test "a seam drawn left to right has the upper sheet on top" {

@@ -60,7 +60,7 @@ pub fn Sample.text(self) -> Text {
 
 fn Rectangle.words(self) -> Text { "{@x} {@y} {@width} {@height}" }
 
-fn feature_line(feature: Feature, rectangle: Rectangle) -> Text {
+pub fn feature_line(feature: Feature, rectangle: Rectangle) -> Text {
   Rectangle { x, y, width, height } = rectangle
   match feature {
     :bolt | :rivet | :flange => "{feature.name} {x} {y} {width}"
