@@ -8,9 +8,6 @@
   gets under a coat only from a pixel beside it that was rusty already.
 - **What does an age show when the panel is repainted at that very age?** The fresh paint, just as
   age 0 shows the first coats. Ask for the year before to see what it covered.
-- **Should overlapping bolts lie level?** A washer is 1.56 times the bolt's size. In a row or ring
-  that's closer than that, each bolt sits on the one before, so they climb like stairs. They could
-  share one level, or be refused.
 - **Does a covered coat fade?** It does, so primer that has just been uncovered looks as chalky as if
   it had been in the sun all along. It could fade only while it's on top.
 - **Are these mistakes?** They're accepted in silence: a coat that covers nothing, such as `on letters`
@@ -38,7 +35,9 @@
 - A description is UTF-8 text. A coat's name has at most 200 characters, to fit in a file's name.
 - A picture's width and height are rounded to the nearest pixel, and are at least 1.
 - The detail is part of the description. Changing it gives a similar panel, but not the same pixels.
-- Each bolt, rivet, flange or plate sits on the fittings listed before it, and may hang off the panel.
+- Each bolt, rivet, flange or plate sits on the fittings of earlier lines, and may hang off the panel.
+- The fasteners of one row or ring never sit on one another. Where two overlap, the higher surface
+  shows, so on a flat sheet they all stand equally high.
 - `on bolts` includes rivets, and `on letters` includes a plate's border. Small letters become capitals.
 - A patch has ragged edges, which stray by at most a quarter of its width or height.
 - A dry year has no moisture at all, so paint chips and fades but nothing rusts.

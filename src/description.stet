@@ -11,10 +11,10 @@ pub data Description {
   spells: List<Spell> = [],
 }
 
-// Places and sizes are in millimetres, from the top left corner.
+// What one line adds. Places and sizes are in millimetres, from the top left corner.
 pub type Fitting =
-  | bolt(center: Vec2, size: F32)
-  | rivet(center: Vec2, size: F32)
+  | bolts(centers: List<Vec2>, size: F32)
+  | rivets(centers: List<Vec2>, size: F32)
   | flange(center: Vec2, size: F32)
   | plate(center: Vec2, size: Vec2, lines: List<Text>)
   | seam(from: Vec2, to: Vec2)

@@ -91,7 +91,7 @@ fn read_statement(edit line: Line, edit description: Description) {
           size: read_extent(edit line),
         })
       } else {
-        description.fittings.append(read_fittings(edit line, other))
+        description.fittings.push(read_fitting(edit line, other))
       }
 
       if age > 0 or not description.paints.is_empty() {
@@ -101,19 +101,21 @@ fn read_statement(edit line: Line, edit description: Description) {
   }
 }
 
-fn read_fittings(edit line: Line, statement: Str) -> List<Fitting> {
+fn read_fitting(edit line: Line, statement: Str) -> Fitting {
   match statement {
-    "bolt" => [:bolt(read_point(edit line), read_size(edit line))]
-    "rivet" => [:rivet(read_point(edit line), read_size(edit line))]
-    "flange" => [:flange(read_point(edit line), read_size(edit line))]
-    "plate" => [read_plate(edit line)]
-    "bolts" => read_fasteners(edit line, (center, size) => :bolt(center, size))
-    "rivets" => read_fasteners(edit line, (center, size) => :rivet(center, size))
+    "bolt" => :bolts([read_point(edit line)], read_size(edit line))
+    "rivet" => :rivets([read_point(edit line)], read_size(edit line))
+    "flange" => :flange(read_point(edit line), read_size(edit line))
+    "plate" => read_plate(edit line)
+    "bolts" | "rivets" => {
+      (centers, size) = read_fasteners(edit line)
+      if statement == "bolts" { :bolts(centers, size) } else { :rivets(centers, size) }
+    }
     "seam" | "weld" => {
       from = read_point(edit line)
       to = read_point(edit line)
       if (to - from).length() < 1 { fail line.mistake("its ends have to be 1 mm apart or more") }
-      [if statement == "seam" { :seam(from, to) } else { :weld(from, to) }]
+      if statement == "seam" { :seam(from, to) } else { :weld(from, to) }
     }
     else => fail line.mistake("there's no statement called '{statement}'")
   }
@@ -135,26 +137,28 @@ fn read_plate(edit line: Line) -> Fitting {
   :plate(center, size, lines)
 }
 
-// Reads "COUNT SIZE row X Y X Y" or "COUNT SIZE ring X Y DIAMETER".
-fn read_fasteners(edit line: Line, fastener: fn(Vec2, F32) -> Fitting) -> List<Fitting> {
+// Reads "COUNT SIZE row X Y X Y" or "COUNT SIZE ring X Y DIAMETER", as centers and a size.
+fn read_fasteners(edit line: Line) -> (List<Vec2>, F32) {
   count = line.whole_number("a count", 2, max_fasteners_in_line)
   size = read_size(edit line)
-  match line.word("'row' or 'ring'")[..] {
+  centers = match line.word("'row' or 'ring'")[..] {
     "row" => {
       first = read_point(edit line)
       last = read_point(edit line)
-      List.filled_by(count, i => fastener(first.mix(last, F32(i) / F32(count - 1)), size))
+      List.filled_by(count, i => first.mix(last, F32(i) / F32(count - 1)))
     }
     "ring" => {
       center = read_point(edit line)
       radius = read_size(edit line) / 2
       List.filled_by(count, i => {
         angle = F32(tau) * ((F32(i) + 0.5) / F32(count) - 0.25)
-        fastener(center + direction(angle) * radius, size)
+        center + direction(angle) * radius
       })
     }
     other => fail line.mistake("expected 'row' or 'ring', but found '{other}'")
   }
+
+  (centers, size)
 }
 
 fn read_point(edit line: Line) -> Vec2 {

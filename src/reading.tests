@@ -71,9 +71,9 @@ test "a mistake in the history is explained" {
 
 test "fasteners are spaced evenly along a row or around a ring" {
   expect read_description("panel 9 9\nbolts 3 8 row 10 5 30 45").fittings
-    == [:bolt(vec2(10, 5), 8), :bolt(vec2(20, 25), 8), :bolt(vec2(30, 45), 8)]
+    == [:bolts([vec2(10, 5), vec2(20, 25), vec2(30, 45)], 8)]
   ring = read_description("panel 9 9\nrivets 2 8 ring 50 40 20").fittings
-  expect ring is [:rivet(right, _), :rivet(left, _)]
+  expect ring is [:rivets([right, left], _)]
     and (right - vec2(60, 40)).length() < 0.001
     and (left - vec2(40, 40)).length() < 0.001
 }

@@ -21,13 +21,14 @@ pub fn Relief.new(description: Description) -> Relief {
 
 fn Relief.add(edit self, fitting: Fitting, noise: Noise) {
   match fitting {
-    :bolt(center, size) => {
-      turn = direction(noise.white(center) * 6)
-      @mount(:bolts, center, vec2(size, size), offset => bolt(offset.rotate(turn), size))
+    :bolts(centers, size) => {
+      turns = centers.map(center => direction(noise.white(center) * 6))
+      @mount(:bolts, centers, vec2(size, size), (i, offset) => bolt(offset.rotate(turns[i]), size))
     }
-    :rivet(center, size) => @mount(:bolts, center, vec2(size, size), offset => rivet(offset, size))
+    :rivets(centers, size) =>
+      @mount(:bolts, centers, vec2(size, size), (_, offset) => rivet(offset, size))
     :flange(center, size) =>
-      @mount(:flanges, center, vec2(size, size) / 2, offset => flange(offset, size))
+      @mount(:flanges, [center], vec2(size, size) / 2, (_, offset) => flange(offset, size))
     :plate(center, size, lines) => @add_plate(center, size, lines)
     :seam(from, to) => @lay(from, to, lap_width, (_, across, beyond) => lap(across, beyond))
     :weld(from, to) => @lay(from, to, 6, (along, across, beyond) => {
@@ -38,7 +39,7 @@ fn Relief.add(edit self, fitting: Fitting, noise: Noise) {
 
 // A plate with lettering also has a raised border. One without is a plain hatch or patch.
 fn Relief.add_plate(edit self, center: Vec2, size: Vec2, lines: [Text]) {
-  @mount(:plates, center, size / 2, offset => bevel(plate_depth(offset, size), 1.8) * 3.5)
+  @mount(:plates, [center], size / 2, (_, offset) => bevel(plate_depth(offset, size), 1.8) * 3.5)
   if lines.is_empty() { return }
 
   margin = min(size.x, size.y) * 0.16
@@ -46,28 +47,33 @@ fn Relief.add_plate(edit self, center: Vec2, size: Vec2, lines: [Text]) {
 
   // The border stays within the margin, so on a small plate it's nearer the edge.
   inset = min(2, margin * 0.5)
-  @mount(:letters, center, size / 2, offset => {
+  @mount(:letters, [center], size / 2, (_, offset) => {
     border = margin * 0.14 - (plate_depth(offset, size) - inset - margin * 0.2).abs()
     bevel(max(lettering.depth(offset), border), 1.1) * 1.3
   })
 }
 
-// Sets a rigid part on the highest point beneath it. `shape` gives the part's thickness at an
-// offset from its center, and has to be 0 beyond `reach`.
-fn Relief.mount(edit self, part: Part, center: Vec2, reach: Vec2, shape: fn(Vec2) -> F32) {
+// Sets a rigid part at each center, on the highest point beneath it. They don't sit on one another,
+// and where they overlap the higher one shows. `shape` is given a part's position in `centers` and
+// an offset from its center. It returns the thickness there, which has to be 0 beyond `reach`.
+fn Relief.mount(edit self, part: Part, centers: [Vec2], reach: Vec2, shape: fn(Int, Vec2) -> F32) {
   frame = @heights.frame
-  var base: F32 = 0, covered = List<(Int, F32)>()
-  frame.for_each_between(center - reach, center + reach, index => {
-    thickness = shape(frame.point(index) - center)
-    if thickness > 0 {
-      covered.push((index, thickness))
-      base = max(base, @heights.values[index])
-    }
-  })
+  var bases = List.filled(centers.size, F32(0))
+  for i, center in centers {
+    frame.for_each_between(center - reach, center + reach, index => {
+      height = @heights.values[index]
+      if height > bases[i] and shape(i, frame.point(index) - center) > 0 { bases[i] = height }
+    })
+  }
 
-  for (index, thickness) in covered {
-    @heights.values[index] = base + thickness
-    @parts[index] = part
+  for i, center in centers {
+    frame.for_each_between(center - reach, center + reach, index => {
+      thickness = shape(i, frame.point(index) - center)
+      if thickness > 0 {
+        @heights.values[index] = max(@heights.values[index], bases[i] + thickness)
+        @parts[index] = part
+      }
+    })
   }
 }
 

@@ -34,10 +34,9 @@ test "fasteners on separate lines stack" {
 
 // Where the fasteners of one line go.
 fn centers_of(line: Str) -> List<Vec2> {
-  read_description("panel 9 9\n{line}").fittings.map(fitting => {
-    :bolt(center, _) | :rivet(center, _) = fitting else panic("it's a line of fasteners")
-    center
-  })
+  fitting = read_description("panel 9 9\n{line}").fittings[0]
+  :bolts(centers, _) | :rivets(centers, _) = fitting else panic("it's a line of fasteners")
+  centers
 }
 
 type Count = Int where 2 <= it <= 6
