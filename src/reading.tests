@@ -54,6 +54,10 @@ test "a mistake in the panel line is explained" {
   expect mistake_in("panel 9 9\npanel 9 9") == "2: there's already a 'panel' line"
 }
 
+test "a second seed doesn't silently replace the first" {
+  expect mistake_in("panel 40 30 seed 1 detail 1 seed 2\n") == "1: 'seed' is given twice"
+}
+
 test "a mistake in the history is explained" {
   expect mistake_in("panel 9 9\nrain") == "2: there's no statement called 'rain'"
   expect mistake_in("panel 9 9\nyears 0 wet")
