@@ -58,6 +58,28 @@ test "a second seed doesn't silently replace the first" {
   expect mistake_in("panel 40 30 seed 1 detail 1 seed 2\n") == "1: 'seed' is given twice"
 }
 
+type Setting = detail | seed
+type SettingValue = Int where 1 <= it <= 3
+type Settings = List<(Setting, SettingValue)> where it.size <= 4
+
+test "every setting takes effect, or its line is refused" (settings: Settings) {
+  words = settings.map(((setting, value)) => "{setting.name} {value}")
+  text = "# A tank.\npanel 9 9 {words.join(" ")}"
+  repeated = Setting.all.filter(setting => settings.count(given => given.0 == setting) > 1)
+  if not repeated.is_empty() {
+    expect repeated.map(setting => "2: '{setting.name}' is given twice").has(mistake_in(text))
+    return
+  }
+
+  description = read_description(text)
+  for (setting, value) in settings {
+    match setting {
+      :detail => { expect description.frame.pixels_per_mm == F32(value) }
+      :seed => { expect description.seed == value }
+    }
+  }
+}
+
 test "a mistake in the history is explained" {
   expect mistake_in("panel 9 9\nrain") == "2: there's no statement called 'rain'"
   expect mistake_in("panel 9 9\nyears 0 wet")
