@@ -11,8 +11,8 @@
 - **Does a covered coat fade?** It does, so primer that has just been uncovered looks as chalky as if
   it had been in the sun all along. It could fade only while it's on top.
 - **Are these mistakes?** They're accepted in silence: a coat that covers nothing, such as `on letters`
-  with no lettering; `detail` or `seed` given twice, where the last counts; and lines that end in a
-  lone CR, where a comment then hides the rest of the file. Each could be refused by its line.
+  with no lettering, and lines that end in a lone CR, where a comment then hides the rest of the
+  file. Each could be refused by its line.
 
 ## Rules that must always hold
 

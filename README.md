@@ -43,7 +43,7 @@ millimetres. `X Y` is measured from the top left corner to a thing's center. exa
 
 | Line | Meaning |
 |-|-|
-| `panel WIDTH HEIGHT [detail N] [seed N]` | `detail` is pixels per millimetre, from 0.25 to 4, or else 2. Another seed gives other chips |
+| `panel WIDTH HEIGHT [detail N] [seed N]` | `detail` is pixels per millimetre, from 0.25 to 4, or else 2. Another seed gives other chips. Each is given at most once |
 | `bolt X Y SIZE`, `rivet X Y SIZE` | a hexagonal head on a washer, or a dome |
 | `bolts COUNT SIZE row X Y X Y` | evenly spaced from the first to the last. `rivets` is the same |
 | `bolts COUNT SIZE ring X Y DIAMETER` | evenly spaced around a circle |

@@ -49,9 +49,12 @@ fn read_panel(edit line: Line) -> Description {
 
   width = line.decimal("a width", 1, max_length)
   height = line.decimal("a height", 1, max_length)
-  var pixels_per_mm: F32 = 2, seed: u32 = 1
+  var pixels_per_mm: F32 = 2, seed: u32 = 1, given = Set<Text>()
   while not line.is_finished() {
-    match line.word("a setting")[..] {
+    setting = line.word("a setting")
+    if given.has(setting) { fail line.mistake("'{setting}' is given twice") }
+    given.add(setting)
+    match setting[..] {
       "detail" => pixels_per_mm = line.decimal("pixels per millimetre", 0.25, 4)
       "seed" => seed = u32(line.whole_number("a seed", 0, u32.max_value()))
       other => fail line.mistake("expected 'detail' or 'seed', but found '{other}'")
