@@ -95,6 +95,11 @@ test "a mistake in the history is explained" {
     == "2: expected a name made of letters, digits, - and _, but found '../red'"
 }
 
+test "a coat on letters needs a plate with lettering" {
+  expect mistake_in("panel 40 30\nplate 20 15 20 10\npaint red #b8502c on letters\nyears 1 wet")
+    == "3: the description has no letters to paint"
+}
+
 test "fasteners are spaced evenly along a row or around a ring" {
   expect read_description("panel 9 9\nbolts 3 8 row 10 5 30 45").fittings
     == [:bolts([vec2(10, 5), vec2(20, 25), vec2(30, 45)], 8)]
