@@ -1,3 +1,5 @@
+import ./relief { Relief }
+
 fn mistake_in(text: Str) -> Text {
   _ = read_description(text) catch mistake { return "{mistake.line else 0}: {mistake.message}" }
   "none"
@@ -98,6 +100,44 @@ test "a mistake in the history is explained" {
 test "a coat on letters needs a plate with lettering" {
   expect mistake_in("panel 40 30\nplate 20 15 20 10\npaint red #b8502c on letters\nyears 1 wet")
     == "3: the description has no letters to paint"
+}
+
+// A line for each kind of thing that a panel can have. The x stands for its place.
+table Thing  | line: Str {
+  bolt       | "bolt x 20 9"
+  rivet      | "rivet x 20 9"
+  row        | "bolts 2 9 row x 5 x 35"
+  ring       | "rivets 3 9 ring x 20 20"
+  flange     | "flange x 20 20"
+  hatch      | "plate x 20 30 30"
+  sign       | "plate x 20 30 30 A"
+  blank_sign | "plate x 20 30 30 \"\""
+  seam       | "seam x 0 x 40"
+  weld       | "weld x 0 x 40"
+  shelter    | "shelter x 20 30 30"
+}
+
+type Things = List<Thing> where it.size <= 4
+
+test "a coat is refused just if its part wouldn't show with everything in view" (things: Things) {
+  var in_view = "panel 200 40 detail 1\n", out_of_view = "panel 1 1\n"
+  for index, thing in things {
+    in_view.add("{thing.line.replace("x", "{20 + index * 40}")}\n")
+    out_of_view.add("{thing.line.replace("x", "-500")}\n")
+  }
+
+  parts = Relief.new(read_description(in_view)).parts
+  for part in Part.all {
+    history = "paint a #000000\nyears 1 dry\npaint b #000000 on {part.name}\npaint c #000000"
+    expected = if parts.has(part) {
+      "none"
+    } else {
+      "{things.size + 4}: the description has no {part.name} to paint"
+    }
+
+    expect mistake_in(in_view + history) == expected
+    expect mistake_in(out_of_view + history) == expected
+  }
 }
 
 test "fasteners are spaced evenly along a row or around a ring" {
