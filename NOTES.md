@@ -10,9 +10,7 @@
   age 0 shows the first coats. Ask for the year before to see what it covered.
 - **Does a covered coat fade?** It does, so primer that has just been uncovered looks as chalky as if
   it had been in the sun all along. It could fade only while it's on top.
-- **Are these mistakes?** They're accepted in silence: a coat that covers nothing, such as `on letters`
-  with no lettering, and lines that end in a lone CR, where a comment then hides the rest of the
-  file. Each could be refused by its line.
+- **Is a lone CR a mistake?** It's accepted in silence, and a comment then hides the rest of the file.
 
 ## Rules that must always hold
 
@@ -39,6 +37,8 @@
 - The fasteners of one row or ring never sit on one another. Where two overlap, the higher surface
   shows, so on a flat sheet they all stand equally high.
 - `on bolts` includes rivets, and `on letters` includes a plate's border. Small letters become capitals.
+- A coat `on letters` needs a plate with lettering. A blank line, `""`, counts, since it gives the
+  plate a border. A coat on a missing part is reported only once every line has been read.
 - A patch has ragged edges, which stray by at most a quarter of its width or height.
 - A dry year has no moisture at all, so paint chips and fades but nothing rusts.
 - Repainting hides stains and grime, but doesn't remove rust, which goes on under the new coat.

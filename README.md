@@ -55,6 +55,9 @@ millimetres. `X Y` is measured from the top left corner to a thing's center. exa
 | `paint NAME #RRGGBB [on PART]` | a coat, on everything or on `sheet`, `bolts`, `flanges`, `plates`, `letters` or `patch X Y WIDTH HEIGHT` |
 | `years COUNT CLIMATE` | `dry`, `mild`, `wet` or `stormy` years |
 
+A coat on `bolts`, `flanges`, `plates` or `letters` is a mistake if the description lists no such
+part. One that's hidden, tiny or off the panel still counts, and a patch may be off the panel too.
+
 ## What's proved, and what's tested
 
 Proved, for every panel and every year:

@@ -24,7 +24,7 @@ pub type Fitting =
 pub data Shelter { center: Vec2, size: Vec2 }
 
 // A coat that goes on when the panel is `at_age` years old.
-pub data Paint { name: Text, color: Rgb, area: Area, at_age: Int }
+pub data Paint { name: Text, color: Rgb, area: Area, at_age: Int, line_number: Int }
 
 pub type Area = everywhere | on(Part) | patch(center: Vec2, size: Vec2)
 
@@ -39,6 +39,24 @@ pub table Climate | rainfall: F32 {
   mild            | 0.45
   wet             | 1
   stormy          | 1.7
+}
+
+// The parts that are listed, even if they're hidden, tiny or off the panel.
+pub fn Description.parts(self) -> Set<Part> {
+  var parts = Set.of([Part.sheet])
+  for fitting in @fittings {
+    match fitting {
+      :bolts(_, _) | :rivets(_, _) => parts.add(:bolts)
+      :flange(_, _) => parts.add(:flanges)
+      :plate(_, _, lines) => {
+        parts.add(:plates)
+        if not lines.is_empty() { parts.add(:letters) }
+      }
+      :seam(_, _) | :weld(_, _) => {}
+    }
+  }
+
+  parts
 }
 
 pub fn Description.last_age(self) -> Int { @spells.last()?.ends_at_age else 0 }

@@ -4,7 +4,7 @@ import scan
 // What's wrong with a description. It has no line if it's about the file as a whole.
 pub data Mistake { line: Int?, message: Text }
 
-pub type Line { number: Int, words: List<Text>, at: Size = 0 }
+pub type Line { pub readonly number: Int, words: List<Text>, at: Size = 0 }
 
 const blanks = ascii_set(" \t")
 

@@ -39,7 +39,23 @@ pub fn read_description(text: Str) -> Description {
     line.finish()
   }
 
-  description else fail Mistake { line: none, message: "there's no 'panel WIDTH HEIGHT' line" }
+  whole = description
+    else fail Mistake { line: none, message: "there's no 'panel WIDTH HEIGHT' line" }
+  check_painted_parts(whole)
+  whole
+}
+
+// This waits for the last line, so that a fitting which comes too late is blamed, and not its coat.
+fn check_painted_parts(description: Description) {
+  parts = description.parts()
+  for paint in description.paints {
+    if paint.area is :on(part) and not parts.has(part) {
+      fail Mistake {
+        line: paint.line_number,
+        message: "the description has no {part.name} to paint",
+      }
+    }
+  }
 }
 
 fn read_panel(edit line: Line) -> Description {
@@ -179,7 +195,7 @@ fn read_paint(edit line: Line, at_age: Int) -> Paint {
   }
 
   color = line.read<Rgb>("a color such as #8a3324", parse_color)
-  Paint { name, color, area: read_area(edit line), at_age }
+  Paint { name, color, area: read_area(edit line), at_age, line_number: line.number }
 }
 
 fn read_area(edit line: Line) -> Area {

@@ -102,6 +102,19 @@ test "a coat on letters needs a plate with lettering" {
     == "3: the description has no letters to paint"
 }
 
+test "a coat may cover nothing, if its part is hidden or tiny or its patch is off the panel" {
+  expect mistake_in("panel 40 40\nbolt 20 20 5\nflange 20 20 30\npaint a #000000 on bolts")
+    == "none"
+  expect mistake_in("panel 9 9 detail 0.25\nplate 4 4 1 1 A\npaint a #000000 on letters") == "none"
+  expect mistake_in("panel 9 9\nflange 4 4 90\npaint a #000000 on sheet") == "none"
+  expect mistake_in("panel 9 9\npaint a #000000 on patch 500 500 9 9") == "none"
+}
+
+test "a fitting that's listed after its coat is late, and not missing" {
+  expect mistake_in("panel 9 9\npaint a #000000 on bolts\nbolt 4 4 5")
+    == "3: 'bolt' has to come before the paint and the years"
+}
+
 // A line for each kind of thing that a panel can have. The x stands for its place.
 table Thing  | line: Str {
   bolt       | "bolt x 20 9"

@@ -52,6 +52,9 @@ pub data Sample { detail: Detail, seed: u32, features: Features, events: Events 
 // Every sample has a bolt and starts with a wet spell, so that even the simplest one rusts.
 pub fn Sample.text(self) -> Text {
   var text = "panel 32 28 detail {@detail.pixels_per_mm} seed {@seed}\nbolt 16 8 9\n"
+
+  // These are off the panel. They let a coat go on any part, whether or not it covers anything.
+  text.add("flange -99 -99 9\nplate -99 -99 9 9 A\n")
   for (feature, rectangle) in @features { text.add("{feature_line(feature, rectangle)}\n") }
   text.add("paint primer #b5482a on sheet\nyears 2 wet\n")
   for event in @events { text.add("{event_line(event)}\n") }
