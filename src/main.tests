@@ -288,6 +288,23 @@ test "a letter in another encoding is pointed out by its line" with scenarios {
   })
 }
 
+test "a comment ends at a lone CR, and doesn't hide the history" with scenarios {
+  with_tool(() => {
+    write_file("old-mac", "panel 40 30 # small\rpaint grey #888888\ryears 1 wet\r")
+    expect run_command("old-mac -o out") == CommandResult { stdout: listing("001", ["grey"]) }
+
+    lines = [
+      "panel 40 30 # small",
+      "plate 20 15 20 10\r\npaint grey #888888 on plates",
+      "paint red #b8502c on letters",
+      "years 1 wet\r",
+    ]
+    write_file("mixed", lines.join("\r"))
+    expect run_command("mixed -o out")
+      == refusal("mixed:4: the description has no letters to paint")
+  })
+}
+
 test "a coat's name that's too long for a file is refused before anything is written"
     with scenarios {
   with_tool(() => {
