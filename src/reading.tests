@@ -210,3 +210,41 @@ test "a stray word or byte is blamed on its own line, whichever that is" {
 
   expect false
 }
+
+table LineEnd | text: Str {
+  lf          | "\n"
+  cr_lf       | "\r\n"
+  cr          | "\r"
+}
+
+// A line may be empty, so that two ends meet.
+table Content  | bytes: List<u8> {
+  empty        | []
+  comment      | copy "# a note".bytes
+  coat         | copy "paint red #a03020 # a note".bytes
+  years        | copy "years 1 wet".bytes
+  typo         | copy "year 1 wet".bytes
+  missing_part | copy "paint red #a03020 on bolts".bytes
+  not_utf8     | [0xff]
+}
+
+type Lines = List<(LineEnd, Content)> where it.size <= 6
+
+type Outcome = accepted(Description) | refused(Mistake)
+
+fn outcome_of(file: [u8]) -> Outcome {
+  :accepted(read_description(decode(file)) catch mistake { return :refused(mistake) })
+}
+
+test "any mix of line ends reads as LF does, mistakes and all" (lines: Lines) {
+  var mixed = copy "panel 9 9 # a note".bytes, plain = copy "panel 9 9 # a note".bytes
+  for (end, content) in lines {
+    // An LF right after a lone CR would make one line end of the two.
+    mixed.extend(if end == :lf and mixed.last() == '\r' { "\r\n" } else { end.text })
+    mixed.extend(content.bytes)
+    plain.extend("\n")
+    plain.extend(content.bytes)
+  }
+
+  expect outcome_of(mixed) == outcome_of(plain)
+}
