@@ -10,7 +10,6 @@
   age 0 shows the first coats. Ask for the year before to see what it covered.
 - **Does a covered coat fade?** It does, so primer that has just been uncovered looks as chalky as if
   it had been in the sun all along. It could fade only while it's on top.
-- **Is a lone CR a mistake?** It's accepted in silence, and a comment then hides the rest of the file.
 
 ## Rules that must always hold
 
@@ -30,7 +29,9 @@
   and a second `--ages` adds to the first.
 - A picture has at most 16 million pixels, to keep memory to a few gigabytes. Lengths go up to 100 m,
   a `years` line up to 1,000, and a row or ring from 2 to 10,000 fasteners.
-- A description is UTF-8 text. A coat's name has at most 200 characters, to fit in a file's name.
+- A description is UTF-8 text. A line ends with LF, CR LF or a lone CR, and each counts as one line
+  in every message.
+- A coat's name has at most 200 characters, to fit in a file's name.
 - A picture's width and height are rounded to the nearest pixel, and are at least 1.
 - The detail is part of the description. Changing it gives a similar panel, but not the same pixels.
 - Each bolt, rivet, flange or plate sits on the fittings of earlier lines, and may hang off the panel.

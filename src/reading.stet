@@ -16,9 +16,11 @@ const max_name_size = 200
 
 const name_letters = ascii_set_where(c => c is 'a'..='z' | 'A'..='Z' | '0'..='9' | '-' | '_')
 
-pub fn decode(file: [u8]) -> Str {
-  file.utf8() else {
-    index = file.split('\n').list().find_where(line => line.utf8() is none)
+// Returns a file's text, with an LF for each line's end, whether that was LF, CR LF or a lone CR.
+pub fn decode(file: [u8]) -> Text {
+  bytes = file.replace("\r\n", "\n").replace("\r", "\n")
+  bytes.utf8() else {
+    index = bytes.split('\n').list().find_where(line => line.utf8() is none)
       else panic("a character never spans two lines")
     fail Mistake { line: index + 1, message: "it isn't UTF-8 text" }
   }
