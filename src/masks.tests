@@ -56,6 +56,11 @@ test "a mask is black just where there's none of its layer, and lighter where th
   expect_shows(panel, :water, index => panel.moisture[index])
 }
 
+test "under two shelters that cover the panel, the water and rust masks are black" {
+  panel = aged("panel 60 40 detail 1\nshelter 15 20 30 40\nshelter 45 20 30 40\nyears 5 wet")
+  expect levels_of(draw(panel, each(Layer.water, Layer.rust))).all(level => level == 0)
+}
+
 test "the water mask has room to show a storm, and the trickles in it" {
   levels = levels_of(draw(aged("panel 40 200 detail 1\nyears 1 stormy"), :water))
   expect 0 < (levels.min() else 0) < (levels.max() else 0) < 255

@@ -1,5 +1,6 @@
 import ./reading { read_description }
 import ./relief { Relief }
+import ./samples { Rectangle }
 
 fn terrain_with(fittings: Str, seed: u32 = 1) -> Terrain {
   description = read_description("panel 120 100 detail 1 seed {seed}\n{fittings}")
@@ -51,6 +52,25 @@ test "no trickle starts in a shelter, or leaves the frame" (seed: u32) {
   })
 
   expect count > 50
+}
+
+type Shelters = List<Rectangle> where it.size <= 4
+
+test "rain lands just where there's no shelter, however many there are" (shelters: Shelters) {
+  lines = shelters.map(it => "shelter {it.x} {it.y} {it.width} {it.height}")
+  terrain = terrain_with(lines.join("\n"))
+  frame = terrain.heights.frame
+  is_sheltered = List.filled_by(frame.pixel_count(), index => {
+    // Lengths are doubled, so that a pixel's middle is a whole number.
+    Spot { x, y } = frame.spot(index)
+    shelters.any(it => {
+      (2 * (x - it.x) + 1).abs() <= it.width and (2 * (y - it.y) + 1).abs() <= it.height
+    })
+  })
+
+  moisture = terrain.moisture(1.7, List.filled(frame.pixel_count(), u32(0)))
+  for index, level in moisture { expect (level == 0) == is_sheltered[index] }
+  terrain.rain(1.7, Noise.new(1), route => { expect not is_sheltered[frame.index(route.spots[0])] })
 }
 
 test "a dry year has no trickles, and no moisture" {
