@@ -56,6 +56,44 @@ test "a mask is black just where there's none of its layer, and lighter where th
   expect_shows(panel, :water, index => panel.moisture[index])
 }
 
+fn letters_mask(lettering: Str) -> List<Int> {
+  plate = "panel 100 100 detail 1\nplate 50 50 90 90 {lettering}"
+  levels_of(draw(aged("{plate}\npaint white #ffffff on letters"), :coat(0)))
+}
+
+// How wide each line of a plate's lettering is, from the top down.
+fn line_widths(lettering: Str) -> List<Int> {
+  (lettered, border) = (letters_mask(lettering), letters_mask(`""`))
+  var widths = List<Int>(), widest = 0
+  for y in 0..100 {
+    row = List.filled_by(100, x => lettered[y * 100 + x] > border[y * 100 + x])
+    if row.find(true) is some(left) and row.find_last_where(it => it) is some(right) {
+      widest = max(widest, right - left + 1)
+    } else if widest > 0 {
+      widths.push(replace(edit widest, 0))
+    }
+  }
+
+  widths
+}
+
+test "a plate that lists I and then MMM has the I on top" {
+  expect line_widths(`"I" "MMM"`) is [top, bottom] and top * 3 < bottom
+}
+
+type LineLength = Int where 1 <= it <= 4
+type LineLengths = List<LineLength> where 2 <= it.size <= 4
+
+test "any plate's lines read from top to bottom, as listed" (lengths: LineLengths) {
+  widths = line_widths(lengths.map(length => "H".repeat(length)).join(" "))
+  expect widths.size == lengths.size
+  for i in 0..lengths.size {
+    for j in 0..lengths.size {
+      if lengths[i] < lengths[j] { expect widths[i] < widths[j] }
+    }
+  }
+}
+
 test "under two shelters that cover the panel, the water and rust masks are black" {
   panel = aged("panel 60 40 detail 1\nshelter 15 20 30 40\nshelter 45 20 30 40\nyears 5 wet")
   expect levels_of(draw(panel, each(Layer.water, Layer.rust))).all(level => level == 0)
