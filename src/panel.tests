@@ -273,6 +273,17 @@ test "the picture is rusty where the rust mask says, in the open and through pai
   expect_of(rust, it => it.level == 255 and it.is_bare, it => it.darkening > 0.2)
 }
 
+test "the same rust bleeds more with each of eight damp years, and then no more" {
+  panel = aged("panel 20 20 detail 1\nyears 8 wet\npaint white #ffffff")
+  tints = List.filled_by(12, years => {
+    damp = Panel { ..panel, damp_years: List.filled(panel.grime.size, u32(years)) }
+    pixels_of(picture.draw(damp)).sum(pixel => pixel.red - pixel.blue)
+  })
+
+  for years in 1..=8 { expect tints[years] > tints[years - 1] }
+  for years in 9..12 { expect tints[years] == tints[8] }
+}
+
 test creep_passes {
   Frame { width: 1, height: 1, pixels_per_mm: 0.25 } => 1
   Frame { width: 1, height: 1, pixels_per_mm: 1 }    => 2

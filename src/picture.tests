@@ -25,6 +25,18 @@ test "rust doesn't show through a coat that has stayed dry" {
   for index, coats in panel.paintwork.pixels { expect coats.is_bare() or is_gray(panel, index) }
 }
 
+// How far red exceeds blue in the picture, on average, for white paint that went on over rust.
+fn tint_after(history: Str) -> F64 {
+  panel = aged("panel 40 40 detail 1\nyears 3 mild\npaint white #ffffff\n{history}")
+  pixels = pixels_of(draw(panel))
+  F64(pixels.sum(pixel => pixel.red - pixel.blue)) / F64(pixels.size)
+}
+
+test "white paint over rust is barely tinted after one damp year, and plainly after eight" {
+  expect 1 < tint_after("years 1 mild") < 4
+  expect 30 < tint_after("years 8 mild") < 36
+}
+
 type Weather = List<Climate> where it.size <= 4
 
 test "only water discolors paint, on any panel" (sample: Sample, weather: Weather) {
