@@ -54,7 +54,7 @@ fn parse_ages(list: Str, last_age: Int) -> List<Int> {
 
 // A mask that's left from another description may be the painter's own work, so it's never removed.
 fn check_folder(folder: Path, description: Description, ages: [Int]) {
-  claim if succeeds { file_names.stale_masks returned [] }
+  claim if succeeds { file_names.stale_masks(_, description, ages) returned [] }
 
   present = io.list_names(folder) catch io.Error { reason: :missing, .. } { [] }
   names = file_names.stale_masks(present, description, ages)
