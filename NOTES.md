@@ -2,14 +2,11 @@
 
 ## Open questions about the spec
 
-- **What is a layer?** Taken to be the steel, the rust, each coat, the stains and the grime. The
-  water gets a mask too, so that a painter can see why a stain lies where it does.
-- **Does rust that creeps under paint "begin" there?** Taken as no. It begins on wet, bare steel, and
-  gets under a coat only from a pixel beside it that was rusty already.
-- **What does an age show when the panel is repainted at that very age?** The fresh paint, just as
-  age 0 shows the first coats. Ask for the year before to see what it covered.
-- **Does a covered coat fade?** It does, so primer that has just been uncovered looks as chalky as if
-  it had been in the sun all along. It could fade only while it's on top.
+- **Should two runs that save to one folder at the same time take turns?** They don't. Each looks for
+  stale masks once, before it starts, so two descriptions that are saved at once for the same age can
+  still mix their files, against rule 6. The second run could wait, or be refused.
+- **Is a blank line on a plate, `""`, lettering?** Taken as yes, since it gives the plate a border
+  for a coat `on letters` to cover. Such a coat could be refused.
 
 ## Rules that must always hold
 
@@ -25,6 +22,14 @@
 
 ## Other rules
 
+- The layers are the steel, the rust, each coat, the stains and the grime. The water gets a mask too,
+  so that a painter can see why a stain lies where it does.
+- Rust that creeps under paint doesn't "begin" there. It gets under a coat only from a pixel beside it
+  that was rusty already.
+- An age at which the panel is repainted shows the fresh paint, just as age 0 shows the first coats.
+  Ask for the year before to see what it covered.
+- A covered coat fades too, so primer that has just been uncovered looks as chalky as if it had been
+  in the sun all along.
 - Ages are whole years, up to the end of the history. An age that's given twice is saved once,
   and a second `--ages` adds to the first.
 - A picture has at most 16 million pixels, to keep memory to a few gigabytes. Lengths go up to 100 m,
@@ -38,8 +43,9 @@
 - The fasteners of one row or ring never sit on one another. Where two overlap, the higher surface
   shows, so on a flat sheet they all stand equally high.
 - `on bolts` includes rivets, and `on letters` includes a plate's border. Small letters become capitals.
-- A coat `on letters` needs a plate with lettering. A blank line, `""`, counts, since it gives the
-  plate a border. A coat on a missing part is reported only once every line has been read.
+- A coat `on letters` needs a plate with lettering. A coat on a missing part is reported only if the
+  description has no other mistake.
+- A plate's lines read from top to bottom, as they're listed.
 - A patch has ragged edges, which stray by at most a quarter of its width or height.
 - A dry year has no moisture at all, so paint chips and fades but nothing rusts.
 - Repainting hides stains and grime, but doesn't remove rust, which goes on under the new coat.

@@ -77,7 +77,8 @@ Proved, for every panel and every year:
   grime gathers where it's wet, is only tested.
 - **Bleeding.** The picture also tints paint that has rust right under it. That isn't in the stain
   mask, and the rules for stains don't cover it. It goes by the pixel's wet years since it was last
-  painted, and only that count is proved. That paint which has stayed dry is never tinted is tested.
+  painted, and only that count is proved. That paint which has stayed dry is never tinted, and that
+  the tint builds up over eight such years, are only tested.
 - **Coats.** Every pixel's coats are in the order they were applied. Paint goes on top, and wears off
   the top. Each coat goes on at its age, and those of one age in the order they're listed. Which
   pixels a coat covers, and that it chips, edges first, is only tested.
@@ -89,7 +90,8 @@ Proved, for every panel and every year:
   mistakes, and naming their lines, is only tested.
 - **Old masks.** No snapshot is saved until the folder has been searched for stale masks, at all of
   the ages, and none was found. If one is found, nothing has been written. No run removes a file.
-  Finding the stale masks, and naming them, is only tested.
+  Finding the stale masks, and naming them, is only tested. Masks that another run saves in the
+  meantime aren't seen.
 
 The proofs stop at the panel's state, and don't cover reading a description or drawing. Tests take
 the rust, the stains and the grime out of a weathered panel in turn, and check that its picture
