@@ -2,23 +2,24 @@
 
 ## Open questions about the spec
 
-- **Should two runs that save to one folder at the same time take turns?** They don't. Each looks for
-  stale masks once, before it starts, so two descriptions that are saved at once for the same age can
-  still mix their files, against rule 6. The second run could wait, or be refused.
-- **Is a blank line on a plate, `""`, lettering?** Taken as yes, since it gives the plate a border
-  for a coat `on letters` to cover. Such a coat could be refused.
+None.
 
 ## Rules that must always hold
 
 1. Rust begins only where bare metal meets moisture. Under paint, it only creeps in from rust
    beside it.
-2. A stain lies only where water has run, downstream of the rust that it came from.
-3. Water runs down or sideways, never up, and never jumps.
+2. A stain lies only where rain or a leak's water has run, downstream of the rust that it came from.
+3. Water runs down or sideways, never up, and never jumps. A leak's water is never above its mouth.
 4. Every pixel's coats stay in the order they were applied. Paint goes on top, and comes off the top.
 5. Asking for an extra snapshot never changes any other picture or mask.
-6. After a run succeeds, every mask of an age that it saved describes that age's picture.
+6. After a run succeeds, every mask of an age that it saved describes that age's picture, so long as
+   runs save to a folder one at a time.
 7. A mistake in my description is pointed out by its line.
 8. A refused run writes nothing, and no run deletes a file of mine.
+9. Adding a leak never moves the rain or another leak's water, and changes no picture or other mask
+   until its first year has passed.
+10. A description without `leak`, `stop` or `scrape` lines gives the same files as it did before
+    there were such lines, byte for byte.
 
 ## Other rules
 
@@ -36,18 +37,20 @@
   a `years` line up to 1,000, and a row or ring from 2 to 10,000 fasteners.
 - A description is UTF-8 text. A line ends with LF, CR LF or a lone CR, and each counts as one line
   in every message.
-- A coat's name has at most 200 characters, to fit in a file's name.
+- A coat's or a leak's name has at most 200 characters, to fit in a file's name.
 - A picture's width and height are rounded to the nearest pixel, and are at least 1.
 - The detail is part of the description. Changing it gives a similar panel, but not the same pixels.
 - Each bolt, rivet, flange or plate sits on the fittings of earlier lines, and may hang off the panel.
 - The fasteners of one row or ring never sit on one another. Where two overlap, the higher surface
   shows, so on a flat sheet they all stand equally high.
 - `on bolts` includes rivets, and `on letters` includes a plate's border. Small letters become capitals.
-- A coat `on letters` needs a plate with lettering. A coat on a missing part is reported only if the
-  description has no other mistake.
+- A coat or a scrape `on letters` needs a plate with lettering. A blank line, `""`, counts, since it
+  gives the plate a border.
+- A coat or a scrape on a missing part is reported only if the description has no other mistake.
 - A plate's lines read from top to bottom, as they're listed.
-- A patch has ragged edges, which stray by at most a quarter of its width or height.
-- A dry year has no moisture at all, so paint chips and fades but nothing rusts.
+- A patch has ragged edges, which stray by at most a quarter of its width or height. A scraped
+  patch's rims stay within that too, and have no stains or grime.
+- A dry year has no rain, so paint chips and fades, but nothing rusts except where a leak runs.
 - Repainting hides stains and grime, but doesn't remove rust, which goes on under the new coat.
 - Rust bleeds through the paint above it over eight damp years, counted from the last repainting. That
   shows in the rust mask, and not in the stain mask.
@@ -58,3 +61,9 @@
 - A coat has no mask at ages before it was applied.
 - A link or a folder with a stale mask's name counts as one. An output folder that can't be listed is
   refused, with exit 1.
+- A scrape leaves the water mask and the leaks' masks alone, since they show where water has been.
+- A leak has to be on the panel as its line gives it, before that's rounded to pixels.
+- A leak's mouth is the pixel at `X Y`, and those in its row whose middles are within the width.
+- A leak's trickles go by its name and the seed, and not by its number. Renaming it gives another
+  streak, and changes nothing else's water. Names that differ only by capitals are different.
+- A leak that's stopped at the age of its line never runs, and has a black mask.

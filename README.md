@@ -26,6 +26,8 @@ each such file is named on standard error, nothing is written for any age, and t
 Move those files, or choose another folder. Other ages and other files don't matter, and mistakes in
 the description or the ages come first.
 
+Save to a folder one run at a time. Two runs at once can mix their files.
+
 ## Describing a panel
 
 The panel comes first, then its fittings and shelters, and then its history in order. Lengths are in
