@@ -55,9 +55,11 @@ millimetres. `X Y` is measured from the top left corner to a thing's center. exa
 | `weld X Y X Y` | a weld bead |
 | `shelter X Y WIDTH HEIGHT` | no rain lands here, though water can run in |
 | `paint NAME #RRGGBB [on PART]` | a coat, on everything or on `sheet`, `bolts`, `flanges`, `plates`, `letters` or `patch X Y WIDTH HEIGHT` |
+| `scrape [on PART]` | takes off every coat, with the stains and grime, everywhere or on any part that `paint` takes. Rust stays |
 | `years COUNT CLIMATE` | `dry`, `mild`, `wet` or `stormy` years |
 
-A coat on `bolts`, `flanges`, `plates` or `letters` is a mistake if the description lists no such
+Coats and scrapes of one age act in the order they're listed, and that age's files show the result.
+Either is a mistake on `bolts`, `flanges`, `plates` or `letters` if the description lists no such
 part. One that's hidden, tiny or off the panel still counts, and a patch may be off the panel too.
 
 ## What's proved, and what's tested

@@ -48,3 +48,10 @@ pub fn Coats.wear(edit self, amount: u32) {
     _ = @films.pop()
   }
 }
+
+// Takes off all but the lowest `kept` coats, however firmly they hold.
+pub fn Coats.strip(edit self, kept: Size) {
+  claim @films == (old @films)[..min(kept, (old @films).size)]
+
+  @films.truncate(kept)
+}

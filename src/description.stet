@@ -7,7 +7,7 @@ pub data Description {
   seed: u32 = 1,
   fittings: List<Fitting> = [],
   shelters: List<Shelter> = [],
-  paints: List<Paint> = [],
+  jobs: List<Job> = [],
   spells: List<Spell> = [],
 }
 
@@ -23,8 +23,14 @@ pub type Fitting =
 // A rectangle that no rain lands on, though water can still run into it.
 pub data Shelter { center: Vec2, size: Vec2 }
 
+// Work that's done on the paint. Jobs of the same age are done in the order they're listed.
+pub type Job = paint(Paint) | scrape(Scrape)
+
 // A coat that goes on when the panel is `at_age` years old.
 pub data Paint { name: Text, color: Rgb, area: Area, at_age: Int, line_number: Int }
+
+// Takes an area down to the steel when the panel is `at_age` years old.
+pub data Scrape { area: Area, at_age: Int, line_number: Int }
 
 pub type Area = everywhere | on(Part) | patch(center: Vec2, size: Vec2)
 
@@ -57,6 +63,10 @@ pub fn Description.parts(self) -> Set<Part> {
   }
 
   parts
+}
+
+pub fn Description.paints(self) -> List<Paint> {
+  @jobs.filter_map(job => if job is :paint(paint) { paint } else { none })
 }
 
 pub fn Description.last_age(self) -> Int { @spells.last()?.ends_at_age else 0 }

@@ -16,7 +16,7 @@ pub fn stale_masks(present: [Text], description: Description, ages: [Int]) -> Li
   stems = Set.of(ages.map(age => stem(age)))
   var replaced = Set<Text>()
   for age in Set.of(ages) {
-    coats = description.paints.filter(paint => paint.at_age <= age)
+    coats = description.paints().filter(paint => paint.at_age <= age)
     for layer in masks.layers(coats) { replaced.add(mask(age, coats, layer)) }
   }
 

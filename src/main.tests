@@ -1,6 +1,6 @@
 // These tests run the real main on a simulated machine.
 import server/scenarios { CommandResult, main_host, read_file_bytes, run_command, write_file }
-import ./samples { Sample, aged }
+import ./samples { Sample, aged, levels_of }
 
 const tank = """
   panel 30 40 detail 1
@@ -329,5 +329,49 @@ test "a full disk ends the run with 1, and leaves the old picture whole" with sc
     expect outcome.exit_code == 1 and outcome.stdout == ""
     expect outcome.stderr.starts_with("rust: out/age-000.ppm: ")
     expect saved("out/age-000.ppm") == before
+  })
+}
+
+fn mask_in(name: Str) -> List<Int> { levels_of(saved("out/age-{name}.ppm")) }
+
+fn is_black(name: Str) -> Bool { mask_in(name).all(level => level == 0) }
+
+test "a coat that's scraped away still has its mask, and the rust stays" with scenarios {
+  with_tool(() => {
+    write_file(
+      "a.panel",
+      """
+        panel 60 60 detail 1
+        bolt 30 30 16
+        years 3 wet
+        paint red #b8502c
+        scrape
+        paint blue #6f9ba3 on bolts
+        """,
+    )
+    expect run_command("a.panel --out out")
+      == CommandResult { stdout: listing("003", ["red", "blue"]) }
+    expect is_black("003-coat-1-red") and is_black("003-stain") and is_black("003-grime")
+    expect mask_in("003-rust").all(level => level > 0)
+    blue = mask_in("003-coat-2-blue")
+    expect blue[30 * 60 + 30] == 255 and blue[30 * 60 + 10] == 0
+  })
+}
+
+test "a scrape of a part that isn't listed is refused" with scenarios {
+  with_tool(() => {
+    write_file(
+      "a.panel",
+      """
+        panel 40 30
+        rivet 20 15 8
+        paint grey #888888
+        scrape on bolts
+        scrape on flanges
+        years 1 wet
+        """,
+    )
+    expect run_command("a.panel --out out")
+      == refusal("a.panel:5: the description has no flanges to scrape")
   })
 }

@@ -6,7 +6,8 @@ pub type Noise { key: u64 }
 
 pub fn Noise.new(seed: u32) -> Noise { Noise { key: scramble(u64(seed) + 1) } }
 
-// Each use has its own pattern, so that one doesn't echo another.
+// Each use has its own pattern, so that one doesn't echo another. A pattern goes by its position
+// here, so a new use has to go last, or every old description would give other pictures.
 pub type Purpose =
   | fittings
   | preparation
@@ -17,6 +18,7 @@ pub type Purpose =
   | rain
   | creep
   | stains
+  | scrapes
 
 pub fn Noise.of(self, purpose: Purpose) -> Noise { @variant(Int(purpose)) }
 

@@ -77,3 +77,20 @@ pub fn Paintwork.wear_all(edit self, amounts: [u32]) {
 
   @pixels.parallel_each((index, edit coats) => coats.wear(amounts[index]))
 }
+
+// `kept` has the number of coats that stay on each pixel, or none where the scraper doesn't go.
+pub fn Paintwork.scrape(edit self, kept: [Size?]) {
+  require kept.size == @pixels.size
+  claim @pixels.size == (old @pixels).size
+  claim every i in 0..@pixels.size {
+    match kept[i] {
+      some(count) =>
+        @pixels[i].films == (old @pixels)[i].films[..min(count, (old @pixels)[i].films.size)]
+      none => @pixels[i].films == (old @pixels)[i].films
+    }
+  }
+
+  for index in 0..@pixels.size {
+    if kept[index] is some(count) { @pixels[index].strip(count) }
+  }
+}

@@ -5,7 +5,7 @@ import parallel
 import shading { vec2 }
 import ./chipping
 import ./coats { CoatNumber }
-import ./description { Area, Description, Paint }
+import ./description { Area, Description, Paint, Scrape }
 import ./field { Field }
 import ./frame { Frame }
 import ./noise { Noise }
@@ -55,7 +55,7 @@ pub fn Panel.new(description: Description) -> Panel {
   claim result.age == 0 and result.rust.is_absent()
   claim every amount in result.stains.amounts { amount == 0 }
   claim every years in result.damp_years { years == 0 }
-  claim identical(result.paintwork.applied, description.paints.filter(paint => paint.at_age == 0))
+  claim identical(result.paintwork.applied, description.paints().filter(paint => paint.at_age == 0))
 
   frame = description.frame
   relief = Relief.new(description)
@@ -81,7 +81,7 @@ pub fn Panel.new(description: Description) -> Panel {
     paintwork: Paintwork.bare(frame.pixel_count()),
   }
 
-  panel.apply_due_paints(description)
+  panel.do_due_jobs(description)
   panel
 }
 
@@ -92,7 +92,7 @@ pub fn Panel.pass_year(edit self, description: Description) {
   // and has only new ones above them.
   claim identical(
     @paintwork.applied,
-    (old @paintwork).applied + description.paints.filter(paint => paint.at_age == @age),
+    (old @paintwork).applied + description.paints().filter(paint => paint.at_age == @age),
   )
   claim every i in 0..@frame.pixel_count() {
     every k, film in @paintwork.pixels[i].films {
@@ -155,7 +155,7 @@ pub fn Panel.pass_year(edit self, description: Description) {
   @corrode()
   @count_damp_year()
   @age += 1
-  @apply_due_paints(description)
+  @do_due_jobs(description)
 }
 
 fn Panel.chip(edit self) {
@@ -294,15 +294,18 @@ fn Panel.freshen(edit self, tops_before: [CoatNumber?]) {
   }
 }
 
-fn Panel.apply_due_paints(edit self, description: Description) {
+fn Panel.do_due_jobs(edit self, description: Description) {
   claim identical(
     @paintwork.applied,
-    (old @paintwork).applied + description.paints.filter(paint => paint.at_age == @age),
+    (old @paintwork).applied + description.paints().filter(paint => paint.at_age == @age),
   )
   claim every i in 0..@frame.pixel_count() { @is_only_painted(old self, i) }
 
-  for paint in description.paints {
-    if paint.at_age == @age { @paint(paint) }
+  for job in description.jobs {
+    match job {
+      :paint(paint) => if paint.at_age == @age { @paint(paint) }
+      :scrape(scrape) => if scrape.at_age == @age { @scrape(scrape) }
+    }
   }
 }
 
@@ -321,6 +324,23 @@ fn Panel.paint(edit self, paint: Paint) {
   @freshen(before)
   for index, edit years in @damp_years {
     if grips[index] is not none { years = 0 }
+  }
+}
+
+fn Panel.scrape(edit self, scrape: Scrape) {
+  noise = @noise.of(:scrapes).variant(@age)
+  kept: List<Size?> = parallel.filled_by(@frame.pixel_count(), index => {
+    if is_brushed(scrape.area, @relief, noise, index) { 0 } else { none }
+  })
+
+  @paintwork.scrape(kept)
+
+  // `freshen` would miss the steel that was bare already.
+  for index, count in kept {
+    if count is not none {
+      @stains.clear_at(index)
+      @grime[index] = 0
+    }
   }
 }
 

@@ -1,7 +1,8 @@
+import ./description { Part }
 import ./frame { Spot }
 import ./masks { Layer }
 import ./picture
-import ./samples { Extent, aged, levels_of, pixels_of }
+import ./samples { Extent, Sample, aged, levels_of, pixels_of }
 
 fn Panel.coats_at(self, x: Int, y: Int) -> List<CoatNumber> {
   @paintwork.pixels[@frame.index(Spot { x, y })].films.map(film => film.coat)
@@ -190,6 +191,45 @@ test "a patch of fresh paint leaves the stains and grime around it" {
   }
 
   expect before.stain_in(54, 42, 12) > 0 and after.stain_in(54, 42, 12) == 0
+}
+
+test "a scrape takes the paint, stains and grime from just its part" (sample: Sample, part: Part?) {
+  before = aged(sample.text())
+  after = aged(sample.text() + if part is some(it) { "scrape on {it.name}" } else { "scrape" })
+  expect after.rust.depths == before.rust.depths and after.moisture == before.moisture
+  for index, coats in after.paintwork.pixels {
+    if part is none or before.relief.parts[index] == part {
+      expect coats.is_bare() and after.stains.amounts[index] == 0 and after.grime[index] == 0
+    } else {
+      expect coats.films == before.paintwork.pixels[index].films
+      expect after.stains.amounts[index] == before.stains.amounts[index]
+      expect after.grime[index] == before.grime[index]
+    }
+  }
+}
+
+test "a scrape cleans steel that was bare already" {
+  before = aged("{bolted}years 3 wet")
+  after = aged("{bolted}years 3 wet\nscrape on {each("sheet", "patch 60 60 60 30")}")
+  expect before.stain_in(55, 55, 10) > 0 and after.stain_in(55, 55, 10) == 0
+  middle = before.frame.index(Spot { x: 60, y: 60 })
+  expect before.grime[middle] > 0 and after.grime[middle] == 0
+}
+
+fn coats_after(history: Str) -> List<CoatNumber> { aged("panel 4 4\n{history}").coats_at(2, 2) }
+
+test coats_after {
+  "scrape\npaint a #111111"                               => [0]
+  "paint a #111111\nscrape"                               => []
+  "paint a #111111\nscrape\npaint b #222222"              => [1]
+  "years 1 dry\npaint a #111111\nscrape\npaint b #222222" => [1]
+  "scrape\npaint a #111111\nyears 1 dry"                  => [0]  // A scrape is done just once.
+}
+
+test "scraped steel starts to rust in the year after, and not in the year before" {
+  scraped = "panel 10 10\npaint grey #888888\nyears 1 wet\nscrape\n"
+  expect aged(scraped).rust.depths.all(depth => depth == 0)
+  expect aged("{scraped}years 1 wet").rust.depths.all(depth => depth > 0)
 }
 
 test "rust goes on deepening under a new coat" {

@@ -1,7 +1,7 @@
 // Reads a description from its text. README.md gives the format.
 import math { tau }
 import shading { Rgb, Vec2, direction, srgb, vec2 }
-import ./description { Area, Climate, Description, Fitting, Paint, Part, Shelter, Spell }
+import ./description { Area, Climate, Description, Fitting, Paint, Part, Scrape, Shelter, Spell }
 import ./frame { Frame, Side, max_pixels }
 import ./lettering
 import ./line { Line, Mistake }
@@ -43,19 +43,21 @@ pub fn read_description(text: Str) -> Description {
 
   whole = description
     else fail Mistake { line: none, message: "there's no 'panel WIDTH HEIGHT' line" }
-  check_painted_parts(whole)
+  check_parts(whole)
   whole
 }
 
-// This waits for the last line, so that a fitting which comes too late is blamed, and not its coat.
-fn check_painted_parts(description: Description) {
+// This waits for the last line, so that a fitting which comes too late is blamed, and not its job.
+fn check_parts(description: Description) {
   parts = description.parts()
-  for paint in description.paints {
-    if paint.area is :on(part) and not parts.has(part) {
-      fail Mistake {
-        line: paint.line_number,
-        message: "the description has no {part.name} to paint",
-      }
+  for job in description.jobs {
+    (verb, area, line) = match job {
+      :paint(paint) => ("paint", paint.area, paint.line_number)
+      :scrape(scrape) => ("scrape", scrape.area, scrape.line_number)
+    }
+
+    if area is :on(part) and not parts.has(part) {
+      fail Mistake { line, message: "the description has no {part.name} to {verb}" }
     }
   }
 }
@@ -102,7 +104,8 @@ fn side_for(length: F32, pixels_per_mm: F32) -> Side? {
 fn read_statement(edit line: Line, edit description: Description) {
   age = description.last_age()
   match line.word("a statement")[..] {
-    "paint" => description.paints.push(read_paint(edit line, age))
+    "paint" => description.jobs.push(:paint(read_paint(edit line, age)))
+    "scrape" => description.jobs.push(:scrape(read_scrape(edit line, age)))
     "years" => description.spells.push(read_spell(edit line, age))
     "panel" => fail line.mistake("there's already a 'panel' line")
     other => {
@@ -115,8 +118,12 @@ fn read_statement(edit line: Line, edit description: Description) {
         description.fittings.push(read_fitting(edit line, other))
       }
 
-      if age > 0 or not description.paints.is_empty() {
+      if age > 0 or description.jobs.any(job => job is :paint(_)) {
         fail line.mistake("'{other}' has to come before the paint and the years")
+      }
+
+      if not description.jobs.is_empty() {
+        fail line.mistake("'{other}' has to come before the scrapes")
       }
     }
   }
@@ -198,6 +205,10 @@ fn read_paint(edit line: Line, at_age: Int) -> Paint {
 
   color = line.read<Rgb>("a color such as #8a3324", parse_color)
   Paint { name, color, area: read_area(edit line), at_age, line_number: line.number }
+}
+
+fn read_scrape(edit line: Line, at_age: Int) -> Scrape {
+  Scrape { area: read_area(edit line), at_age, line_number: line.number }
 }
 
 fn read_area(edit line: Line) -> Area {

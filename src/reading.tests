@@ -17,7 +17,7 @@ test "coats are dated by the years before them" {
     """)
   expect description.frame == Frame { width: 30, height: 21, pixels_per_mm: 1 }
   expect description.seed == 9
-  expect description.paints.map(paint => paint.at_age) == [0, 15]
+  expect description.paints().map(paint => paint.at_age) == [0, 15]
   expect description.spells
     == [Spell { ends_at_age: 12, climate: :wet }, Spell { ends_at_age: 15, climate: :dry }]
   expect [0, 11, 12, 14].map(age => description.climate_at(age)) == [:wet, :wet, :dry, :dry]
@@ -113,6 +113,21 @@ test "a coat may cover nothing, if its part is hidden or tiny or its patch is of
 test "a fitting that's listed after its coat is late, and not missing" {
   expect mistake_in("panel 9 9\npaint a #000000 on bolts\nbolt 4 4 5")
     == "3: 'bolt' has to come before the paint and the years"
+}
+
+test "a mistake in a scrape is explained" {
+  expect mistake_in("panel 9 9\nscrape bolts") == "2: didn't expect 'bolts'"
+  expect mistake_in("panel 9 9\nscrape on")
+    == "2: expected sheet, bolts, flanges, plates, letters or patch, but the line ended"
+  expect mistake_in("panel 9 9\nscrape on bolts\nbolt 4 4 5")
+    == "3: 'bolt' has to come before the scrapes"
+}
+
+test "of the scrapes and coats on missing parts, the first is blamed" {
+  expect mistake_in("panel 9 9\nscrape on letters\npaint a #000000 on bolts")
+    == "2: the description has no letters to scrape"
+  expect mistake_in("panel 9 9\npaint a #000000 on bolts\nscrape on letters")
+    == "2: the description has no bolts to paint"
 }
 
 // A line for each kind of thing that a panel can have. The x stands for its place.

@@ -37,7 +37,16 @@ pub type Extent = Int where 1 <= it <= 30
 pub type Years = Int where 1 <= it <= 4
 pub data Rectangle { x: Place, y: Place, width: Extent, height: Extent }
 pub type Feature = bolt | rivet | flange | plate | lettered_plate | seam | weld | shelter
-pub type Event = coat | coat_on(Part) | patch(Rectangle) | years(Years, Climate)
+
+pub type Event =
+  | coat
+  | coat_on(Part)
+  | patch(Rectangle)
+  | scrape
+  | scrape_on(Part)
+  | scraped_patch(Rectangle)
+  | years(Years, Climate)
+
 pub type Features = List<(Feature, Rectangle)> where it.size <= 4
 pub type Events = List<Event> where it.size <= 5
 
@@ -78,6 +87,9 @@ fn event_line(event: Event) -> Text {
     :coat => "paint green #2f6f62"
     :coat_on(part) => "paint cream #e0d5b0 on {part.name}"
     :patch(rectangle) => "paint grey #888888 on patch {rectangle.words()}"
+    :scrape => "scrape"
+    :scrape_on(part) => "scrape on {part.name}"
+    :scraped_patch(rectangle) => "scrape on patch {rectangle.words()}"
     :years(count, climate) => "years {count} {climate.name}"
   }
 }
