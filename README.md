@@ -55,7 +55,7 @@ millimetres. `X Y` is measured from the top left corner to a thing's center. exa
 | `weld X Y X Y` | a weld bead |
 | `shelter X Y WIDTH HEIGHT` | no rain lands here, though water can run in |
 | `paint NAME #RRGGBB [on PART]` | a coat, on everything or on `sheet`, `bolts`, `flanges`, `plates`, `letters` or `patch X Y WIDTH HEIGHT` |
-| `scrape [on PART]` | takes off every coat, with the stains and grime, everywhere or on any part that `paint` takes. Rust stays |
+| `scrape [on PART]` | takes off every coat, with the stains and grime, everywhere or on any part that `paint` takes. Rust stays. The lower coats show as rims around a patch |
 | `years COUNT CLIMATE` | `dry`, `mild`, `wet` or `stormy` years |
 
 Coats and scrapes of one age act in the order they're listed, and that age's files show the result.

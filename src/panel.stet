@@ -15,6 +15,7 @@ import ./relief { Relief }
 import ./route { Route }
 import ./runoff { Runoff }
 import ./rust { Depth, Rust, creep_adds_a_step, has_spread_from }
+import ./scraping { coats_kept }
 import ./stains {
   Rates, Stains, downstream_is_lower, faded, is_downstream_of_rust, is_level_with_or_below_rust,
   supply,
@@ -330,7 +331,7 @@ fn Panel.paint(edit self, paint: Paint) {
 fn Panel.scrape(edit self, scrape: Scrape) {
   noise = @noise.of(:scrapes).variant(@age)
   kept: List<Size?> = parallel.filled_by(@frame.pixel_count(), index => {
-    if is_brushed(scrape.area, @relief, noise, index) { 0 } else { none }
+    coats_kept(scrape.area, @relief, noise, index, @paintwork.pixels[index].films.size)
   })
 
   @paintwork.scrape(kept)
