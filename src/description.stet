@@ -3,11 +3,13 @@ import shading { Rgb, Vec2 }
 import ./frame { Frame }
 
 pub data Description {
+  size: Vec2,  // in millimetres, before it's rounded to the frame's pixels
   frame: Frame,
   seed: u32 = 1,
   fittings: List<Fitting> = [],
   shelters: List<Shelter> = [],
   jobs: List<Job> = [],
+  leaks: List<Leak> = [],
   spells: List<Spell> = [],
 }
 
@@ -36,6 +38,19 @@ pub type Area = everywhere | on(Part) | patch(center: Vec2, size: Vec2)
 
 // What a pixel belongs to. Rivets count as bolts, and a plate's border as letters.
 pub type Part = sheet | bolts | flanges | plates | letters
+
+// Water that comes from a level mouth, in each year after the panel is `at_age` years old.
+pub data Leak { name: Text, center: Vec2, width: F32, flow: Flow, at_age: Int }
+
+// The fall is in millimetres, and the trickles are those of one year.
+pub table Flow | farthest_fall: F32 | trickles_per_pixel: Int {
+  weep         | 100                | 12
+  drip         | 400                | 22
+  pour         | 1500               | 36
+}
+
+// Whether it runs in the year that starts at this age.
+pub fn Leak.runs_at(self, age: Int) -> Bool { @at_age <= age }
 
 // A run of years with the same weather, which starts where the spell before it ends.
 pub data Spell { ends_at_age: Int, climate: Climate }

@@ -36,13 +36,12 @@ pub fn Frame.point(self, index: Int) -> Vec2 {
 }
 
 // Returns the pixel that's nearest to a point.
-pub fn Frame.index_at(self, point: Vec2) -> Int {
+pub fn Frame.spot_at(self, point: Vec2) -> Spot {
   scaled = point * @pixels_per_mm
-  @index(Spot {
-    x: scaled.x.to_int_clamped(0, @width - 1),
-    y: scaled.y.to_int_clamped(0, @height - 1),
-  })
+  Spot { x: scaled.x.to_int_clamped(0, @width - 1), y: scaled.y.to_int_clamped(0, @height - 1) }
 }
+
+pub fn Frame.index_at(self, point: Vec2) -> Int { @index(@spot_at(point)) }
 
 // Visits the index of each pixel that overlaps the box with these corners.
 pub fn Frame.for_each_between(self, top_left: Vec2, bottom_right: Vec2, visit: fn(Int)) {

@@ -375,3 +375,14 @@ test "a scrape of a part that isn't listed is refused" with scenarios {
       == refusal("a.panel:5: the description has no flanges to scrape")
   })
 }
+
+test "a leak that's off the panel is refused, but not one on its edge" with scenarios {
+  with_tool(() => {
+    write_file(
+      "a.panel",
+      "panel 40 30\nleak edge 40 30 4 drip\nleak beyond 20 30.5 4 drip\nyears 1 dry\n",
+    )
+    expect run_command("a.panel --out out")
+      == refusal("a.panel:3: expected a y from 0 to 30, but found '30.5'")
+  })
+}

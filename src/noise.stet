@@ -19,6 +19,7 @@ pub type Purpose =
   | creep
   | stains
   | scrapes
+  | leaks
 
 pub fn Noise.of(self, purpose: Purpose) -> Noise { @variant(Int(purpose)) }
 

@@ -5,9 +5,10 @@ import parallel
 import shading { vec2 }
 import ./chipping
 import ./coats { CoatNumber }
-import ./description { Area, Description, Paint, Scrape }
+import ./description { Area, Description, Leak, Paint, Scrape }
 import ./field { Field }
 import ./frame { Frame }
+import ./leaks
 import ./noise { Noise }
 import ./paintwork { Paintwork, top_of }
 import ./rain { Terrain }
@@ -152,7 +153,7 @@ pub fn Panel.pass_year(edit self, description: Description) {
   before_chipping = @paintwork.tops()
   @chip()
   @freshen(before_chipping)
-  @rain(description.climate_at(@age).rainfall)
+  @wet(description.climate_at(@age).rainfall, description.leaks)
   @corrode()
   @count_damp_year()
   @age += 1
@@ -171,7 +172,8 @@ fn Panel.chip(edit self) {
   }))
 }
 
-fn Panel.rain(edit self, rainfall: F32) {
+// Runs a year's water down the panel, from the rain and from the leaks.
+fn Panel.wet(edit self, rainfall: F32, listed: [Leak]) {
   proved require 0 <= rainfall <= 2
 
   // The trickles that carry the stains are the ones that wet the panel.
@@ -211,6 +213,17 @@ fn Panel.rain(edit self, rainfall: F32) {
     runoff.add(route)
     @stains.wash(@frame, route, supplies, Rates.random(@frame, edit rng))
   })
+
+  for leak in listed {
+    if not leak.runs_at(@age) { continue }
+
+    pattern = leaks.pattern_of(leak, @noise)
+    var leak_rng = pattern.of(:stains).variant(@age).rng()
+    leaks.run(leak, @terrain, pattern, @age, route => {
+      runoff.add(route)
+      @stains.wash(@frame, route, supplies, Rates.random(@frame, edit leak_rng))
+    })
+  }
 
   prove every i in 0..@frame.pixel_count() {
     every route in runoff.routes {

@@ -15,7 +15,7 @@ const mean_trickle_length: F32 = 240
 const steepest_climb: F32 = 0.6
 
 // Routes are traced this many at a time, so that they're never all in memory.
-const batch_size = 512
+pub const batch_size = 512
 
 pub type Terrain {
   pub readonly heights: Field,
@@ -88,8 +88,15 @@ pub fn Terrain.rain(self, rainfall: F32, year: Noise, visit: fn(Route)) {
   }
 }
 
-// Follows a trickle until it has fallen `length` millimetres and dried, or leaves the panel.
-pub fn Terrain.trace(self, start: Spot, length: F32, edit rng: Rng) -> Route {
+// Follows a trickle until it has fallen `length` millimetres and dried, or leaves the panel. With
+// `stays_on`, it runs down a side of the panel that it would have drifted over.
+pub fn Terrain.trace(
+  self,
+  start: Spot,
+  length: F32,
+  edit rng: Rng,
+  stays_on: Bool = false,
+) -> Route {
   proved require @heights.frame.has(start)
 
   // Water never runs over the border, where it would come back in at the other end of a column.
@@ -112,8 +119,12 @@ pub fn Terrain.trace(self, start: Spot, length: F32, edit rng: Rng) -> Route {
     sway += @drift.values[frame.index(route.end())] * clinging + lean * 0.22
     while sway.abs() > 0.5 {
       side: Step = if sway < 0 { :left } else { :right }
-      if not frame.has(route.peek(side)) { return route }
-      if not @is_blocked(route, side) { route.go(side) }
+      if frame.has(route.peek(side)) {
+        if not @is_blocked(route, side) { route.go(side) }
+      } else if not stays_on {
+        return route
+      }
+
       sway -= sway.sign()
     }
 

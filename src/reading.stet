@@ -1,7 +1,9 @@
 // Reads a description from its text. README.md gives the format.
 import math { tau }
 import shading { Rgb, Vec2, direction, srgb, vec2 }
-import ./description { Area, Climate, Description, Fitting, Paint, Part, Scrape, Shelter, Spell }
+import ./description {
+  Area, Climate, Description, Fitting, Flow, Leak, Paint, Part, Scrape, Shelter, Spell,
+}
 import ./frame { Frame, Side, max_pixels }
 import ./lettering
 import ./line { Line, Mistake }
@@ -11,7 +13,7 @@ const max_length: F32 = 100_000
 const max_years_in_spell = 1000
 const max_fasteners_in_line = 10_000
 
-// A file's name has room for 255 bytes, and a mask's also gives its age and the coat's number.
+// A file's name has room for 255 bytes, and a mask's also gives its age and its own number.
 const max_name_size = 200
 
 const name_letters = ascii_set_where(c => c is 'a'..='z' | 'A'..='Z' | '0'..='9' | '-' | '_')
@@ -83,7 +85,7 @@ fn read_panel(edit line: Line) -> Description {
 
   frame = frame_for(width, height, pixels_per_mm)
     else fail line.mistake("that's over {max_pixels.with_commas()} pixels, so lower the detail")
-  Description { frame, seed }
+  Description { size: vec2(width, height), frame, seed }
 }
 
 fn frame_for(width: F32, height: F32, pixels_per_mm: F32) -> Frame? {
@@ -106,6 +108,7 @@ fn read_statement(edit line: Line, edit description: Description) {
   match line.word("a statement")[..] {
     "paint" => description.jobs.push(:paint(read_paint(edit line, age)))
     "scrape" => description.jobs.push(:scrape(read_scrape(edit line, age)))
+    "leak" => description.leaks.push(read_leak(edit line, description))
     "years" => description.spells.push(read_spell(edit line, age))
     "panel" => fail line.mistake("there's already a 'panel' line")
     other => {
@@ -122,8 +125,8 @@ fn read_statement(edit line: Line, edit description: Description) {
         fail line.mistake("'{other}' has to come before the paint and the years")
       }
 
-      if not description.jobs.is_empty() {
-        fail line.mistake("'{other}' has to come before the scrapes")
+      if not description.jobs.is_empty() or not description.leaks.is_empty() {
+        fail line.mistake("'{other}' has to come before the leaks and the scrapes")
       }
     }
   }
@@ -197,12 +200,17 @@ fn read_size(edit line: Line) -> F32 { line.decimal("a size", 1, max_length) }
 
 fn read_extent(edit line: Line) -> Vec2 { vec2(read_size(edit line), read_size(edit line)) }
 
-fn read_paint(edit line: Line, at_age: Int) -> Paint {
+fn read_name(edit line: Line, owner: Str) -> Text {
   name = line.read<Text>("a name made of letters, digits, - and _", parse_name)
   if name.size > max_name_size {
-    fail line.mistake("a coat's name can have at most {max_name_size} characters")
+    fail line.mistake("a {owner}'s name can have at most {max_name_size} characters")
   }
 
+  name
+}
+
+fn read_paint(edit line: Line, at_age: Int) -> Paint {
+  name = read_name(edit line, "coat")
   color = line.read<Rgb>("a color such as #8a3324", parse_color)
   Paint { name, color, area: read_area(edit line), at_age, line_number: line.number }
 }
@@ -218,13 +226,29 @@ fn read_area(edit line: Line) -> Area {
   :on(line.read<Part>("sheet, bolts, flanges, plates, letters or patch", Part.from_name))
 }
 
+fn read_leak(edit line: Line, description: Description) -> Leak {
+  name = read_name(edit line, "leak")
+  if description.leaks.any(leak => leak.name == name) {
+    fail line.mistake("there's already a leak called '{name}'")
+  }
+
+  size = description.size
+  Leak {
+    name,
+    center: vec2(line.decimal("an x", 0, size.x), line.decimal("a y", 0, size.y)),
+    width: read_size(edit line),
+    flow: line.read<Flow>("weep, drip or pour", Flow.from_name),
+    at_age: description.last_age(),
+  }
+}
+
 fn read_spell(edit line: Line, starts_at_age: Int) -> Spell {
   years = line.whole_number("a number of years", 1, max_years_in_spell)
   climate = line.read<Climate>("dry, mild, wet or stormy", word => Climate.from_name(word))
   Spell { ends_at_age: starts_at_age + years, climate }
 }
 
-// A coat's name becomes part of its mask's file name.
+// A name becomes part of a mask's file name.
 fn parse_name(word: Str) -> Text? {
   if not word.is_empty() and word.bytes.all(byte => name_letters.has(byte)) { word } else { none }
 }

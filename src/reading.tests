@@ -120,7 +120,7 @@ test "a mistake in a scrape is explained" {
   expect mistake_in("panel 9 9\nscrape on")
     == "2: expected sheet, bolts, flanges, plates, letters or patch, but the line ended"
   expect mistake_in("panel 9 9\nscrape on bolts\nbolt 4 4 5")
-    == "3: 'bolt' has to come before the scrapes"
+    == "3: 'bolt' has to come before the leaks and the scrapes"
 }
 
 test "of the scrapes and coats on missing parts, the first is blamed" {
@@ -128,6 +128,32 @@ test "of the scrapes and coats on missing parts, the first is blamed" {
     == "2: the description has no letters to scrape"
   expect mistake_in("panel 9 9\npaint a #000000 on bolts\nscrape on letters")
     == "2: the description has no bolts to paint"
+}
+
+// The panel's width is rounded up to whole pixels, and its height down.
+fn leak_mistake(words: Str) -> Text { mistake_in("panel 39.6 30.4 detail 1\nleak {words}") }
+
+test leak_mistake {
+  "a 0 0 1 weep"                    => "none"
+  "a 39.6 30.4 100000 pour"         => "none"
+  "a 39.7 5 4 drip"                 => "2: expected an x from 0 to 39.6, but found '39.7'"
+  "a -0.1 5 4 drip"                 => "2: expected an x from 0 to 39.6, but found '-0.1'"
+  "a 5 30.5 4 drip"                 => "2: expected a y from 0 to 30.4, but found '30.5'"
+  "a 5 -1 4 drip"                   => "2: expected a y from 0 to 30.4, but found '-1'"
+  "a 5 5 0.9 drip"                  => "2: expected a size from 1 to 100000, but found '0.9'"
+  "a 5 5 100001 drip"               => "2: expected a size from 1 to 100000, but found '100001'"
+  "a 5 5 4 gush"                    => "2: expected weep, drip or pour, but found 'gush'"
+  "a 5 5 4"                         => "2: expected weep, drip or pour, but the line ended"
+  "../a 5 5 4 drip"                 => "2: expected a name made of letters, digits, - and _, but found '../a'"
+  "a 5 5 4 drip\nleak a 9 9 4 weep" => "3: there's already a leak called 'a'"
+  "a 5 5 4 drip\nleak A 5 5 4 drip\npaint a #000000" => "none"
+  "a 5 5 4 drip\nshelter 5 5 4 4"   => "3: 'shelter' has to come before the leaks and the scrapes"
+}
+
+test "a leak's name is as long as a coat's can be" {
+  expect leak_mistake("{"a".repeat(200)} 5 5 4 drip") == "none"
+  expect leak_mistake("{"a".repeat(201)} 5 5 4 drip")
+    == "2: a leak's name can have at most 200 characters"
 }
 
 // A line for each kind of thing that a panel can have. The x stands for its place.
@@ -194,6 +220,8 @@ const every_statement = """
   seam 0 9 90 9
   shelter 9 9 20 20
   paint red #a03020 on patch 9 9 30 30
+  scrape on patch 20 20 9 9
+  leak gland 30 45 6 drip
   years 12 wet
   """
 

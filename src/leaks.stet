@@ -1,0 +1,66 @@
+// Where a leak's trickles start, and how far they fall. From there they run as rain does.
+import parallel
+import shading { mix, smoothstep, vec2 }
+import ./description { Leak }
+import ./frame { Frame, Spot }
+import ./noise { Noise }
+import ./rain { Terrain, batch_size }
+import ./route { Route }
+
+// The pixels from `left` to `right` in row `y`, with both ends included.
+data Mouth { y: Int, left: Int, right: Int }
+
+fn mouth_of(leak: Leak, frame: Frame) -> Mouth {
+  center = frame.spot_at(leak.center)
+  left = ((leak.center.x - leak.width / 2) * frame.pixels_per_mm).round()
+  right = ((leak.center.x + leak.width / 2) * frame.pixels_per_mm).round() - 1
+  Mouth {
+    y: center.y,
+    left: left.to_int_clamped(0, center.x),
+    right: right.to_int_clamped(center.x, frame.width - 1),
+  }
+}
+
+// A leak's pattern goes by its name and not its number, so that adding one never moves another.
+pub fn pattern_of(leak: Leak, noise: Noise) -> Noise {
+  var pattern = noise.of(:leaks)
+  for byte in leak.name.bytes { pattern = pattern.variant(byte) }
+  pattern
+}
+
+// Passes `visit` the leak's trickles in the year that starts at `age`.
+pub fn run(leak: Leak, terrain: Terrain, pattern: Noise, age: Int, visit: fn(Route)) {
+  frame = terrain.heights.frame
+  mouth = mouth_of(leak, frame)
+  year = pattern.of(:rain).variant(age)
+
+  // The mouth's own row counts toward the fall.
+  farthest = leak.flow.farthest_fall - 1 / frame.pixels_per_mm
+
+  // One trickle always makes a long run, even from a leak at the panel's side.
+  var lead_rng = year.variant(-1).rng()
+  lead_fall = farthest * (0.6 + F32(lead_rng.float()).powi(2) * 0.4)
+  visit(terrain.trace(frame.spot_at(leak.center), lead_fall, edit lead_rng, stays_on: true))
+
+  pixel_count = mouth.right - mouth.left + 1
+  count = pixel_count * leak.flow.trickles_per_pixel
+  for first in 0..count by batch_size {
+    routes: List<Route> = parallel.filled_by(min(batch_size, count - first), k => {
+      var rng = year.variant(first + k).rng()
+      start = Spot { x: mouth.left + (first + k) % pixel_count, y: mouth.y }
+      share = strength(leak, pattern, frame, start)
+      terrain.trace(start, farthest * share * F32(rng.float()).pow(1.6), edit rng)
+    })
+
+    for route in routes { visit(route) }
+  }
+}
+
+// How freely the mouth runs at a spot, from 0 to 1. It's weak toward its ends and in patches that
+// are the same each year, so a streak tapers and has fingers.
+fn strength(leak: Leak, pattern: Noise, frame: Frame, spot: Spot) -> F32 {
+  x = frame.point(frame.index(spot)).x
+  from_middle = (x - leak.center.x).abs() * 2 / (leak.width + 1 / frame.pixels_per_mm)
+  patches = pattern.of(:channels).rough(vec2(x / 9, 0.5), 3)
+  smoothstep(1.15, 0, from_middle) * mix(0.3, 1, smoothstep(-0.6, 0.5, patches))
+}

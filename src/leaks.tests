@@ -1,0 +1,153 @@
+import ./description { Flow }
+import ./field { Field }
+import ./reading { read_description }
+import ./samples { Detail, Sample, aged }
+
+// The pixels that were wet in the year just past, a column at a time.
+fn wet_spots(text: Str) -> List<Spot> {
+  panel = aged(text)
+  List
+    .filled_by(panel.frame.pixel_count(), index => panel.frame.spot(index))
+    .filter(spot => panel.moisture[panel.frame.index(spot)] > 0)
+}
+
+// The mouth's row, and its first and last columns, on a panel of 40 by 30 mm.
+fn mouth(detail: Str, place_and_width: Str) -> (Int, Int, Int) {
+  description = read_description("panel 40 30 detail {detail}\nleak a {place_and_width} weep")
+  Mouth { y, left, right } = mouth_of(description.leaks[0], description.frame)
+  (y, left, right)
+}
+
+test mouth {
+  "1", "20 5 10"    => (5, 15, 24)
+  "1", "20.5 5.9 5" => (5, 18, 22)
+  "2", "20 5 10"    => (10, 30, 49)
+  "1", "0 0 10"     => (0, 0, 4)
+  "1", "40 30 10"   => (29, 35, 39)
+  "1", "3 5 100000" => (5, 0, 39)
+  "0.25", "21 5 1"  => (1, 5, 5)
+  "0.25", "40 30 1" => (6, 9, 9)
+}
+
+type Across = Int where 0 <= it <= 32
+type Down = Int where 0 <= it <= 28
+type Width = Int where 1 <= it <= 40
+
+test "in a dry year, all of a mouth is wet and nothing above it, among any fittings" (
+  sample: Sample,
+  x: Across,
+  y: Down,
+  width: Width,
+  flow: Flow,
+) {
+  text = "{sample.text()}leak new {x} {y} {width} {flow.name}\nyears 1 dry"
+  description = read_description(text)
+  frame = description.frame
+  row = min((F32(y) * frame.pixels_per_mm).to_int_clamped(), frame.height - 1)
+  wet = wet_spots(text)
+  expect wet.map(spot => spot.y).min() == row
+  for column in 0..frame.width {
+    middle = (F32(column) + 0.5) / frame.pixels_per_mm
+    if (middle - F32(x)).abs() * 2 < F32(width) { expect wet.has(Spot { x: column, y: row }) }
+  }
+}
+
+test "each year, some water falls half as far as its flow allows, and none farther" (
+  flow: Flow,
+  detail: Detail,
+  x: Across,
+  width: Width,
+  seed: u32,
+  age: u8,
+) {
+  limit: F32 = match flow {
+    :weep => 100
+    :drip => 400
+    :pour => 1500
+  }
+
+  description = read_description("""
+    panel 32 {limit + 30} detail {detail.pixels_per_mm} seed {seed}
+    leak a {x} 3 {width} {flow.name}
+    """)
+  (leak, noise) = (description.leaks[0], Noise.new(seed))
+  terrain = Terrain.new(Field.of(description.frame, _ => 0), [], noise)
+  var lowest = 0
+  run(leak, terrain, pattern_of(leak, noise), age, route => { lowest = max(lowest, route.end().y) })
+  expect F32(lowest) / detail.pixels_per_mm - 3 >= limit / 2
+  expect F32(lowest + 1) / detail.pixels_per_mm - 3 <= limit
+}
+
+test "each flow is wetter than the last, even with no room to fall" {
+  (height, width) = (each(1, 200), each(1, 20))
+  totals = ["weep", "drip", "pour"].map(flow => {
+    panel = aged("panel 40 {height} detail 1\nleak a 20 0 {width} {flow}\nyears 1 dry")
+    panel.moisture.sum(level => Int(level))
+  })
+
+  expect 0 < totals[0] < totals[1] < totals[2]
+}
+
+test "a leak runs under a shelter in any climate, from the year after its line" {
+  start = "panel 40 40 detail 1\nshelter 20 20 90 90\nyears 2 wet\n"
+  leak = "leak a 20 10 6 weep\n"
+  expect wet_spots(start + leak).is_empty()
+  wet = wet_spots("{start}{leak}years 1 dry")
+  expect wet.size > 30 and wet_spots("{start}{leak}years 1 {each("mild", "stormy")}") == wet
+  later = wet_spots("{start}{leak}years 2 dry")
+  expect later.size > 30 and later != wet
+}
+
+test "a leak's water goes around a bolt" {
+  wet = wet_spots("panel 60 90 detail 1\nbolt 30 40 20\nleak a 30 5 6 pour\nyears 1 dry")
+  expect wet.any(spot => spot.y > 70)
+  expect not wet.any(spot => (spot.x - 30).abs() < 7 and (spot.y - 40).abs() < 7)
+}
+
+test "a leak is clean until it crosses rust, but leaves grime all the way" {
+  panel = aged("""
+    panel 20 70 detail 1
+    paint white #ffffff
+    scrape on patch 10 40 90 8
+    leak a 10 5 6 drip
+    years 3 dry
+    """)
+  rusty = panel.rust.depths.map(depth => depth > 0)
+  for index, stain in panel.stains.amounts {
+    if panel.frame.spot(index).y < 30 { expect stain == 0 and not rusty[index] }
+    if panel.moisture[index] > 0 { expect panel.grime[index] > 0 }
+  }
+
+  expect rusty[panel.frame.index(Spot { x: 10, y: 40 })]
+  expect panel.stains.amounts[panel.frame.index(Spot { x: 10, y: 60 })] > 0
+}
+
+test "a leak wears the paint" {
+  bare = ["", "leak a 20 0 40 pour"].map(leak => {
+    panel = aged("panel 40 40 detail 1\npaint grey #888888\n{leak}\nyears 40 dry")
+    panel.paintwork.pixels.count(coats => coats.is_bare())
+  })
+
+  expect bare[1] > bare[0] * 2
+}
+
+test "a streak tapers" (seed: u32) {
+  wet = wet_spots("panel 100 400 detail 0.5 seed {seed}\nleak a 50 0 60 drip\nyears 1 dry")
+  widths = [0, 50, 150].map(y => wet.count(spot => spot.y == y))
+  expect widths[0] >= 30 and widths[0] > widths[1] > widths[2]
+}
+
+test "a leak leaves the rain's water and stains alone, wherever it doesn't run" {
+  start = "panel 80 60 detail 1\nbolt 60 20 14\nyears 2 wet\n"
+  plain = aged("{start}years 2 wet")
+  leaking = aged("{start}leak a 8 30 8 pour\nyears 2 wet")
+  expect leaking.moisture != plain.moisture
+  for index in 0..plain.frame.pixel_count() {
+    expect leaking.moisture[index] >= plain.moisture[index]
+    spot = plain.frame.spot(index)
+    if spot.y < 30 or spot.x > 30 {
+      expect leaking.moisture[index] == plain.moisture[index]
+      expect leaking.stains.amounts[index] == plain.stains.amounts[index]
+    }
+  }
+}
