@@ -19,12 +19,13 @@ Each age gets a lit picture, such as `age-050.ppm`, and a mask for each layer be
 | `age-050-stain.ppm` | a heavy rust stain |
 | `age-050-grime.ppm` | heavy dirt |
 | `age-050-water.ppm` | very wet in the year just past |
+| `age-050-leak-1-gland.ppm`, and so on | this leak's water has run here, in any year so far |
 
 Files of the same names are replaced, and no file is ever deleted. So if the folder has a name such as
-`age-050-coat-*.ppm`, for an age being saved, that the run wouldn't replace, the folder is refused:
-each such file is named on standard error, nothing is written for any age, and the exit code is 1.
-Move those files, or choose another folder. Other ages and other files don't matter, and mistakes in
-the description or the ages come first.
+`age-050-coat-*.ppm` or `age-050-leak-*.ppm`, for an age being saved, that the run wouldn't replace,
+the folder is refused: each such file is named on standard error, nothing is written for any age,
+and the exit code is 1. Move those files, or choose another folder. Other ages and other files don't
+matter, and mistakes in the description or the ages come first.
 
 Save to a folder one run at a time. Two runs at once can mix their files.
 

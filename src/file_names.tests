@@ -6,6 +6,7 @@ fn is_stale(name: Text) -> Bool {
     paint red #ff0000
     years 10 dry
     paint top-coat-2 #0000ff
+    leak top-coat-2 4 4 2 weep
     years 1000 dry
     """)
   stale_masks([name], description, [9, 10, 1000]) == [name]
@@ -26,4 +27,12 @@ test is_stale {
   "age-010-coats.ppm"             => false
   "age-010-old-coat-1-blue.ppm"   => false
   "old-age-010-coat-1-blue.ppm"   => false
+  "age-010-leak-1-top-coat-2.ppm" => false
+  "age-009-leak-1-top-coat-2.ppm" => true  // That leak hasn't begun.
+  "age-010-leak-2-top-coat-2.ppm" => true
+  "age-010-leak-1-gland.ppm"      => true
+  "age-010-coat-1-a-leak-b.ppm"   => true
+  "age-011-leak-1-gland.ppm"      => false
+  "age-010-leak-1-gland.png"      => false
+  "age-010-leaks.ppm"             => false
 }

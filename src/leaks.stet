@@ -7,6 +7,21 @@ import ./noise { Noise }
 import ./rain { Terrain, batch_size }
 import ./route { Route }
 
+// A leak, and each pixel that its water has ever run over.
+pub type Trail {
+  pub readonly leak: Leak,
+  pub readonly frame: Frame,
+  pub readonly wetted: List<Bool>,
+}
+
+pub fn Trail.new(leak: Leak, frame: Frame) -> Trail {
+  Trail { leak, frame, wetted: List.filled(frame.pixel_count(), false) }
+}
+
+pub fn Trail.add(edit self, route: Route) {
+  for spot in route.spots { @wetted[@frame.index(spot)] = true }
+}
+
 // The pixels from `left` to `right` in row `y`, with both ends included.
 data Mouth { y: Int, left: Int, right: Int }
 

@@ -1,7 +1,7 @@
 import ./description { Flow }
 import ./field { Field }
 import ./reading { read_description }
-import ./samples { Detail, Sample, aged }
+import ./samples { Across, Detail, Extent, Sample, Source, aged }
 
 // The pixels that were wet in the year just past, a column at a time.
 fn wet_spots(text: Str) -> List<Spot> {
@@ -29,34 +29,51 @@ test mouth {
   "0.25", "40 30 1" => (6, 9, 9)
 }
 
-type Across = Int where 0 <= it <= 32
-type Down = Int where 0 <= it <= 28
-type Width = Int where 1 <= it <= 40
-
-test "in a dry year, all of a mouth is wet and nothing above it, among any fittings" (
+test "a leak wets all of its mouth and nothing above it, among any fittings" (
   sample: Sample,
-  x: Across,
-  y: Down,
-  width: Width,
-  flow: Flow,
+  source: Source,
 ) {
-  text = "{sample.text()}leak new {x} {y} {width} {flow.name}\nyears 1 dry"
-  description = read_description(text)
-  frame = description.frame
-  row = min((F32(y) * frame.pixels_per_mm).to_int_clamped(), frame.height - 1)
-  wet = wet_spots(text)
-  expect wet.map(spot => spot.y).min() == row
-  for column in 0..frame.width {
-    middle = (F32(column) + 0.5) / frame.pixels_per_mm
-    if (middle - F32(x)).abs() * 2 < F32(width) { expect wet.has(Spot { x: column, y: row }) }
+  panel = aged("{sample.text()}{source.line("new")}\nyears 1 dry")
+  (frame, trail) = (panel.frame, panel.trails[panel.trails.size - 1])
+  row = min((F32(source.y) * frame.pixels_per_mm).to_int_clamped(), frame.height - 1)
+  expect trail.wetted.has(true)
+  for index, is_wetted in trail.wetted {
+    y = frame.spot(index).y
+    is_mouth = y == row and (frame.point(index).x - F32(source.x)).abs() * 2 < F32(source.width)
+    if is_mouth { expect is_wetted }
+    if y < row { expect not is_wetted }
+    if is_wetted { expect panel.moisture[index] > 0 }
   }
+}
+
+test "a trail is all that the leak has wetted in any year, whatever is painted or scraped" {
+  start = "panel 60 120 detail 1\nbolt 30 40 14\nleak a 30 5 20 weep\n"
+  ever_wet = Set.of([1, 2, 3].flat_map(years => wet_spots("{start}years {years} dry")))
+  panel = aged("{start}years 2 wet\npaint grey #888888\nyears 1 stormy\nscrape")
+  for index, is_wetted in panel.trails[0].wetted {
+    expect is_wetted == ever_wet.has(panel.frame.spot(index))
+  }
+}
+
+test "another leak, listed before or after, never moves a leak's water" (
+  sample: Sample,
+  kept: Source,
+  added: Source,
+) {
+  (line, other, years) = (kept.line("kept"), added.line("added"), "years 2 wet")
+  trails = [line, "{other}\n{line}", "{line}\n{other}"].map(lines => {
+    panel = aged("{sample.text()}{lines}\n{years}")
+    panel.trails.filter(trail => trail.leak.name != "added").map(trail => trail.wetted)
+  })
+
+  expect trails[0] == trails[1] and trails[0] == trails[2]
 }
 
 test "each year, some water falls half as far as its flow allows, and none farther" (
   flow: Flow,
   detail: Detail,
   x: Across,
-  width: Width,
+  width: Extent,
   seed: u32,
   age: u8,
 ) {
@@ -137,15 +154,12 @@ test "a streak tapers" (seed: u32) {
   expect widths[0] >= 30 and widths[0] > widths[1] > widths[2]
 }
 
-test "a leak leaves the rain's water and stains alone, wherever it doesn't run" {
-  start = "panel 80 60 detail 1\nbolt 60 20 14\nyears 2 wet\n"
-  plain = aged("{start}years 2 wet")
-  leaking = aged("{start}leak a 8 30 8 pour\nyears 2 wet")
-  expect leaking.moisture != plain.moisture
-  for index in 0..plain.frame.pixel_count() {
+test "a leak adds to the rain's water, and only on its trail" (sample: Sample, source: Source) {
+  plain = aged("{sample.text()}years 1 wet")
+  leaking = aged("{sample.text()}{source.line("new")}\nyears 1 wet")
+  for index, is_wetted in leaking.trails[leaking.trails.size - 1].wetted {
     expect leaking.moisture[index] >= plain.moisture[index]
-    spot = plain.frame.spot(index)
-    if spot.y < 30 or spot.x > 30 {
+    if not is_wetted {
       expect leaking.moisture[index] == plain.moisture[index]
       expect leaking.stains.amounts[index] == plain.stains.amounts[index]
     }

@@ -72,13 +72,16 @@ fn save_snapshot(folder: Path, panel: Panel) {
   // The picture and its masks are all drawn from this one panel, and from nothing else.
   claim before save(_, _, contents) {
     contents == picture.draw(panel)
-      or any layer in masks.layers(panel.paintwork.applied) { contents == masks.draw(panel, layer) }
+      or any layer in masks.layers(panel.paintwork.applied, panel.leaks()) {
+        contents == masks.draw(panel, layer)
+      }
   }
 
   coats = panel.paintwork.applied
+  leaks = panel.leaks()
   save(folder, file_names.picture(panel.age), picture.draw(panel))
-  for layer in masks.layers(coats) {
-    save(folder, file_names.mask(panel.age, coats, layer), masks.draw(panel, layer))
+  for layer in masks.layers(coats, leaks) {
+    save(folder, file_names.mask(panel.age, coats, leaks, layer), masks.draw(panel, layer))
   }
 }
 

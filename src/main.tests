@@ -1,6 +1,6 @@
 // These tests run the real main on a simulated machine.
 import server/scenarios { CommandResult, main_host, read_file_bytes, run_command, write_file }
-import ./samples { Sample, aged, levels_of }
+import ./samples { Sample, Source, aged, levels_of }
 
 const tank = """
   panel 30 40 detail 1
@@ -22,10 +22,12 @@ fn refusal(message: Str) -> CommandResult {
 }
 
 // What the tool prints as it saves one age.
-fn listing(age: Str, coats: [Str]) -> Text {
+fn listing(age: Str, coats: [Str], leaks: [Str] = []) -> Text {
   var names = "age-{age}.ppm\nage-{age}-steel.ppm\nage-{age}-rust.ppm\n"
   for index, coat in coats { names.add("age-{age}-coat-{index + 1}-{coat}.ppm\n") }
-  names + "age-{age}-stain.ppm\nage-{age}-grime.ppm\nage-{age}-water.ppm\n"
+  names.add("age-{age}-stain.ppm\nage-{age}-grime.ppm\nage-{age}-water.ppm\n")
+  for index, leak in leaks { names.add("age-{age}-leak-{index + 1}-{leak}.ppm\n") }
+  names
 }
 
 const all_coats: [Str; 3] = ["primer", "green", "cream"]
@@ -222,10 +224,11 @@ fn files_in(folder: Str) -> Map<Text, List<u8>> {
   files
 }
 
-// One name starts with the other, so that a careless match would show.
+// One name starts with the other, so that a careless match would show. A leak's N is its line.
 table Step | line: Str {
   red      | "paint red #ff0000"
   redder   | "paint red-lead #b8502c on patch 0 0 6 6"
+  leak     | "leak red-coat-N 3 3 2 weep"
   year     | "years 1 wet"
 }
 
@@ -234,7 +237,8 @@ type EarlyAge = Int where 0 <= it <= 2
 type EarlyAges = List<EarlyAge> where 1 <= it.size <= 3
 
 fn write_sample(steps: Steps) {
-  write_file("sample", "panel 6 6\n{steps.map(step => step.line).join("\n")}\nyears 2 wet")
+  lines = List.filled_by(steps.size, number => steps[number].line.replace("N", "{number}"))
+  write_file("sample", "panel 6 6\n{lines.join("\n")}\nyears 2 wet")
 }
 
 test "after any two runs, an age has just its own files, or the second wrote nothing" (
@@ -384,5 +388,60 @@ test "a leak that's off the panel is refused, but not one on its edge" with scen
     )
     expect run_command("a.panel --out out")
       == refusal("a.panel:3: expected a y from 0 to 30, but found '30.5'")
+  })
+}
+
+test "an indoor leak draws a stain down from a scraped patch" with scenarios {
+  with_tool(() => {
+    write_file(
+      "a.panel",
+      """
+        panel 80 300 detail 1
+        paint white #ffffff
+        scrape on patch 40 40 24 24
+        leak gland 40 35 10 drip
+        years 5 dry
+        """,
+    )
+    expect run_command("a.panel --out out --ages 0,5") == CommandResult {
+      stdout: listing("000", ["white"], ["gland"]) + listing("005", ["white"], ["gland"]),
+    }
+
+    expect is_black("000-leak-1-gland")
+    expect Set.of(mask_in("005-leak-1-gland")) == Set.of([0, 255])
+    for name in ["005-water", "005-leak-1-gland"] {
+      expect mask_in(name).find_where(level => level > 0).map(at => at / 80) == 35
+    }
+
+    // The patch ends by row 58, and a level of 16 can be seen in the picture.
+    stain = mask_in("005-stain")
+    for y in 58..=108 { expect stain[y * 80..(y + 1) * 80].any(level => level >= 16) }
+  })
+}
+
+test "a folder with the mask of a leak that's gone is refused" with scenarios {
+  with_tool(() => {
+    write_file("a.panel", "panel 40 30\n{each("leak pipe 20 5 4 weep", "")}\nyears 2 dry\n")
+    write_file("out/age-002-leak-1-gland.ppm", "old")
+    before = all_files()
+    expect run_command("a.panel --out out") == stale_refusal(["age-002-leak-1-gland.ppm"])
+    expect all_files() == before
+  })
+}
+
+test "until its first year has passed, a leak adds just a black mask" (
+  sample: Sample,
+  source: Source,
+) with scenarios {
+  age = read_description(sample.text()).last_age()
+  jobs = "paint grey #888888\nscrape on patch 16 14 20 20\nyears 1 wet"
+  with_tool(() => {
+    write_file("sample", sample.text() + jobs)
+    names = save_ages("plain", [age - 1, age])
+    write_file("sample", "{sample.text()}{source.line("new")}\n{jobs}")
+    leaking = save_ages("leaking", [age - 1, age])
+    expect leaking.size == names.size + 1 and leaking[..names.size] == names
+    expect levels_of(saved("leaking/{leaking[names.size]}")).all(level => level == 0)
+    for name in names { expect saved("plain/{name}") == saved("leaking/{name}") }
   })
 }

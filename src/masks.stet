@@ -1,21 +1,24 @@
 // A gray picture of each layer, in which white means that there's most of it.
 import ./coats { CoatNumber }
-import ./description { Paint }
+import ./description { Leak, Paint }
 import ./panel { Panel }
 import ./picture { grime_strength, stain_strength }
 import ./ppm
 
-pub type Layer = steel | rust | coat(CoatNumber) | stain | grime | water
+pub type Layer = steel | rust | coat(CoatNumber) | stain | grime | water | leak(Size)
 
-// The layers of a panel that has had these coats, from the metal outward.
-pub fn layers(applied: [Paint]) -> List<Layer> {
+// The layers of a panel that has had these coats and leaks, from the metal outward.
+pub fn layers(applied: [Paint], leaks: [Leak]) -> List<Layer> {
   coats = List.filled_by(applied.size, number => Layer.coat(CoatNumber(number)))
   under: List<Layer> = [:steel, :rust]
-  under + coats + [:stain, :grime, :water]
+  under
+    + coats
+    + [:stain, :grime, :water]
+    + List.filled_by(leaks.size, number => Layer.leak(number))
 }
 
 // Coats are numbered as well as named, since two may have the same name.
-pub fn name(applied: [Paint], layer: Layer) -> Text {
+pub fn name(applied: [Paint], leaks: [Leak], layer: Layer) -> Text {
   match layer {
     :steel => "steel"
     :rust => "rust"
@@ -23,6 +26,7 @@ pub fn name(applied: [Paint], layer: Layer) -> Text {
     :stain => "stain"
     :grime => "grime"
     :water => "water"
+    :leak(number) => "leak-{number + 1}-{leaks[number].name}"
   }
 }
 
@@ -39,6 +43,7 @@ fn level(panel: Panel, layer: Layer, index: Int) -> u8 {
     :stain => gray(stain_strength(panel, index))
     :grime => gray(grime_strength(panel, index))
     :water => gray(F32(panel.moisture[index]) / 400)
+    :leak(number) => if panel.trails[number].wetted[index] { 255 } else { 0 }
   }
 }
 

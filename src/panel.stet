@@ -8,7 +8,7 @@ import ./coats { CoatNumber }
 import ./description { Area, Description, Leak, Paint, Scrape }
 import ./field { Field }
 import ./frame { Frame }
-import ./leaks
+import ./leaks { Trail }
 import ./noise { Noise }
 import ./paintwork { Paintwork, top_of }
 import ./rain { Terrain }
@@ -37,10 +37,11 @@ pub type Panel {
   pub readonly paintwork: Paintwork,
   pub readonly rust: Rust,
   pub readonly stains: Stains,
-  pub readonly grime: List<u32>,       // dirt that water has left on the surface
-  pub readonly moisture: List<u16>,    // in the year just past
-  runoff: ProofOnly<Runoff>,           // the trickles of that year
-  pub readonly damp_years: List<u32>,  // since each pixel was last painted
+  pub readonly grime: List<u32>,          // dirt that water has left on the surface
+  pub readonly moisture: List<u16>,       // in the year just past
+  runoff: ProofOnly<Runoff>,              // the trickles of that year
+  pub readonly damp_years: List<u32>,     // since each pixel was last painted
+  pub readonly trails: List<Trail> = [],  // of the leaks so far, by number
 }
   // Every layer covers the same pixels.
   claim identical(@terrain.heights.frame, @frame) and identical(@runoff.frame, @frame)
@@ -84,6 +85,7 @@ pub fn Panel.new(description: Description) -> Panel {
   }
 
   panel.do_due_jobs(description)
+  panel.start_due_leaks(description)
   panel
 }
 
@@ -153,11 +155,21 @@ pub fn Panel.pass_year(edit self, description: Description) {
   before_chipping = @paintwork.tops()
   @chip()
   @freshen(before_chipping)
-  @wet(description.climate_at(@age).rainfall, description.leaks)
+  @wet(description.climate_at(@age).rainfall)
   @corrode()
   @count_damp_year()
   @age += 1
   @do_due_jobs(description)
+  @start_due_leaks(description)
+}
+
+// The leaks that have a mask at this age.
+pub fn Panel.leaks(self) -> List<Leak> { @trails.map(trail => trail.leak) }
+
+fn Panel.start_due_leaks(edit self, description: Description) {
+  for leak in description.leaks {
+    if leak.at_age == @age { @trails.push(Trail.new(leak, @frame)) }
+  }
 }
 
 fn Panel.chip(edit self) {
@@ -173,7 +185,7 @@ fn Panel.chip(edit self) {
 }
 
 // Runs a year's water down the panel, from the rain and from the leaks.
-fn Panel.wet(edit self, rainfall: F32, listed: [Leak]) {
+fn Panel.wet(edit self, rainfall: F32) {
   proved require 0 <= rainfall <= 2
 
   // The trickles that carry the stains are the ones that wet the panel.
@@ -214,12 +226,14 @@ fn Panel.wet(edit self, rainfall: F32, listed: [Leak]) {
     @stains.wash(@frame, route, supplies, Rates.random(@frame, edit rng))
   })
 
-  for leak in listed {
+  for edit trail in @trails {
+    leak = copy trail.leak
     if not leak.runs_at(@age) { continue }
 
     pattern = leaks.pattern_of(leak, @noise)
     var leak_rng = pattern.of(:stains).variant(@age).rng()
     leaks.run(leak, @terrain, pattern, @age, route => {
+      trail.add(route)
       runoff.add(route)
       @stains.wash(@frame, route, supplies, Rates.random(@frame, edit leak_rng))
     })

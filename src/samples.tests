@@ -1,5 +1,5 @@
 // Helpers for the tests of several modules.
-import ./description { Climate, Part }
+import ./description { Climate, Flow, Part }
 import ./panel { Panel }
 import ./reading { read_description }
 
@@ -35,6 +35,9 @@ pub fn levels_of(file: [u8]) -> List<Int> {
 pub type Place = Int where -8 <= it <= 40
 pub type Extent = Int where 1 <= it <= 30
 pub type Years = Int where 1 <= it <= 4
+pub type Across = Int where 0 <= it <= 32
+pub type Down = Int where 0 <= it <= 28
+pub data Source { x: Across, y: Down, width: Extent, flow: Flow }
 pub data Rectangle { x: Place, y: Place, width: Extent, height: Extent }
 pub type Feature = bolt | rivet | flange | plate | lettered_plate | seam | weld | shelter
 
@@ -45,6 +48,7 @@ pub type Event =
   | scrape
   | scrape_on(Part)
   | scraped_patch(Rectangle)
+  | leak(Source)
   | years(Years, Climate)
 
 pub type Features = List<(Feature, Rectangle)> where it.size <= 4
@@ -66,7 +70,7 @@ pub fn Sample.text(self) -> Text {
   text.add("flange -99 -99 9\nplate -99 -99 9 9 A\n")
   for (feature, rectangle) in @features { text.add("{feature_line(feature, rectangle)}\n") }
   text.add("paint primer #b5482a on sheet\nyears 2 wet\n")
-  for event in @events { text.add("{event_line(event)}\n") }
+  for number, event in @events { text.add("{event_line(event, number)}\n") }
   text
 }
 
@@ -82,7 +86,9 @@ pub fn feature_line(feature: Feature, rectangle: Rectangle) -> Text {
   }
 }
 
-fn event_line(event: Event) -> Text {
+pub fn Source.line(self, name: Str) -> Text { "leak {name} {@x} {@y} {@width} {@flow.name}" }
+
+fn event_line(event: Event, number: Int) -> Text {
   match event {
     :coat => "paint green #2f6f62"
     :coat_on(part) => "paint cream #e0d5b0 on {part.name}"
@@ -90,6 +96,7 @@ fn event_line(event: Event) -> Text {
     :scrape => "scrape"
     :scrape_on(part) => "scrape on {part.name}"
     :scraped_patch(rectangle) => "scrape on patch {rectangle.words()}"
+    :leak(source) => source.line("event-{number}")
     :years(count, climate) => "years {count} {climate.name}"
   }
 }
