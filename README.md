@@ -58,6 +58,7 @@ millimetres. `X Y` is measured from the top left corner to a thing's center. exa
 | `paint NAME #RRGGBB [on PART]` | a coat, on everything or on `sheet`, `bolts`, `flanges`, `plates`, `letters` or `patch X Y WIDTH HEIGHT` |
 | `scrape [on PART]` | takes off every coat, with the stains and grime, everywhere or on any part that `paint` takes. Rust stays. The lower coats show as rims around a patch |
 | `leak NAME X Y WIDTH FLOW` | water from a level mouth on the panel, in every later year, even under a shelter. It falls at most 100 mm for `weep`, 400 for `drip` and 1,500 for `pour`. Each leak needs its own name |
+| `stop NAME` | that leak, which has to be running, runs in no later year. Its mask and its rust remain |
 | `years COUNT CLIMATE` | `dry`, `mild`, `wet` or `stormy` years. A dry one has no rain |
 
 Coats and scrapes of one age act in the order they're listed, and that age's files show the result.

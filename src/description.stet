@@ -40,7 +40,14 @@ pub type Area = everywhere | on(Part) | patch(center: Vec2, size: Vec2)
 pub type Part = sheet | bolts | flanges | plates | letters
 
 // Water that comes from a level mouth, in each year after the panel is `at_age` years old.
-pub data Leak { name: Text, center: Vec2, width: F32, flow: Flow, at_age: Int }
+pub data Leak {
+  name: Text,
+  center: Vec2,
+  width: F32,
+  flow: Flow,
+  at_age: Int,
+  stops_at_age: Int? = none,
+}
 
 // The fall is in millimetres, and the trickles are those of one year.
 pub table Flow | farthest_fall: F32 | trickles_per_pixel: Int {
@@ -50,7 +57,9 @@ pub table Flow | farthest_fall: F32 | trickles_per_pixel: Int {
 }
 
 // Whether it runs in the year that starts at this age.
-pub fn Leak.runs_at(self, age: Int) -> Bool { @at_age <= age }
+pub fn Leak.runs_at(self, age: Int) -> Bool {
+  @at_age <= age and not (@stops_at_age is some(end) and end <= age)
+}
 
 // A run of years with the same weather, which starts where the spell before it ends.
 pub data Spell { ends_at_age: Int, climate: Climate }

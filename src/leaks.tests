@@ -165,3 +165,28 @@ test "a leak adds to the rain's water, and only on its trail" (sample: Sample, s
     }
   }
 }
+
+test "a stopped leak keeps its trail and its rust, and its stains fade" {
+  history = """
+    panel 20 70 detail 1
+    paint white #ffffff
+    scrape on patch 10 10 16 16
+    leak a 10 5 6 drip
+    years 4 dry
+    """
+  before = aged(history)
+  after = aged("{history}\nstop a\nyears 2 dry")
+  expect aged("{history}\nstop a\n").moisture == before.moisture
+  expect after.moisture.all(level => level == 0)
+  expect after.trails[0].wetted == before.trails[0].wetted
+  expect after.rust.depths == before.rust.depths and after.rust.depths.any(depth => depth > 0)
+  below = before.frame.index(Spot { x: 10, y: 30 })
+  expect before.stains.amounts[below] * 8 / 10
+    < after.stains.amounts[below]
+    < before.stains.amounts[below]
+}
+
+test "a leak that's stopped at once never runs" {
+  panel = aged("panel 9 9\nleak a 4 4 4 pour\nstop a\nyears 1 dry")
+  expect not panel.trails[0].wetted.has(true) and panel.moisture.all(level => level == 0)
+}

@@ -445,3 +445,45 @@ test "until its first year has passed, a leak adds just a black mask" (
     for name in names { expect saved("plain/{name}") == saved("leaking/{name}") }
   })
 }
+
+test "under a shelter, one leak is stopped and another begins" with scenarios {
+  with_tool(() => {
+    write_file(
+      "a.panel",
+      """
+        panel 120 160 detail 1
+        shelter 60 80 200 240
+        paint grey #9aa39f
+        years 1 wet
+        leak left 30 0 6 weep
+        years 1 wet
+        stop left
+        leak corner 120 20 30 pour
+        years 2 stormy
+        """,
+    )
+    expect run_command("a.panel --out out --ages 0,1,2,4") == CommandResult {
+      stdout: listing("000", ["grey"])
+        + listing("001", ["grey"], ["left"])
+        + listing("002", ["grey"], ["left", "corner"])
+        + listing("004", ["grey"], ["left", "corner"]),
+    }
+
+    (water, corner) = (mask_in("004-water"), mask_in("004-leak-2-corner"))
+    for at, level in water { expect level == 0 or corner[at] == 255 }
+    expect not is_black("004-water") and not is_black("002-leak-1-left")
+    expect mask_in("002-leak-1-left") == mask_in("004-leak-1-left")
+  })
+}
+
+test "a stopped leak can't be stopped again, or lend its name to another" with scenarios {
+  stopped = "panel 40 30\nleak pipe 20 5 4 weep\nyears 2 dry\nstop pipe\n"
+  with_tool(() => {
+    write_file("a.panel", "{stopped}years 1 dry\nstop pipe\n")
+    expect run_command("a.panel --out out")
+      == refusal("a.panel:6: no leak called 'pipe' is running")
+    write_file("a.panel", "{stopped}leak pipe 10 5 4 drip\n")
+    expect run_command("a.panel --out out")
+      == refusal("a.panel:5: there's already a leak called 'pipe'")
+  })
+}

@@ -109,6 +109,7 @@ fn read_statement(edit line: Line, edit description: Description) {
     "paint" => description.jobs.push(:paint(read_paint(edit line, age)))
     "scrape" => description.jobs.push(:scrape(read_scrape(edit line, age)))
     "leak" => description.leaks.push(read_leak(edit line, description))
+    "stop" => read_stop(edit line, edit description.leaks, age)
     "years" => description.spells.push(read_spell(edit line, age))
     "panel" => fail line.mistake("there's already a 'panel' line")
     other => {
@@ -240,6 +241,13 @@ fn read_leak(edit line: Line, description: Description) -> Leak {
     flow: line.read<Flow>("weep, drip or pour", Flow.from_name),
     at_age: description.last_age(),
   }
+}
+
+fn read_stop(edit line: Line, edit leaks: List<Leak>, age: Int) {
+  name = line.word("a leak's name")
+  edit running = leaks.first_where(leak => leak.name == name and leak.runs_at(age))
+    else fail line.mistake("no leak called '{name}' is running")
+  running.stops_at_age = age
 }
 
 fn read_spell(edit line: Line, starts_at_age: Int) -> Spell {

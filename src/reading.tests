@@ -150,6 +150,14 @@ test leak_mistake {
   "a 5 5 4 drip\nshelter 5 5 4 4"   => "3: 'shelter' has to come before the leaks and the scrapes"
 }
 
+test "only a leak that's running can be stopped" {
+  expect leak_mistake("a 5 5 4 drip\nstop a") == "none"
+  expect leak_mistake("a 5 5 4 drip\nstop") == "3: expected a leak's name, but the line ended"
+  expect leak_mistake("a 5 5 4 drip\nstop a\nstop a") == "4: no leak called 'a' is running"
+  expect leak_mistake("a 5 5 4 drip\nstop b\nleak b 5 5 4 drip")
+    == "3: no leak called 'b' is running"
+}
+
 test "a leak's name is as long as a coat's can be" {
   expect leak_mistake("{"a".repeat(200)} 5 5 4 drip") == "none"
   expect leak_mistake("{"a".repeat(201)} 5 5 4 drip")
@@ -223,6 +231,7 @@ const every_statement = """
   scrape on patch 20 20 9 9
   leak gland 30 45 6 drip
   years 12 wet
+  stop gland
   """
 
 test "a damaged description is read or explained, and never crashes" (at: u16, byte: u8?) {

@@ -49,6 +49,7 @@ pub type Event =
   | scrape_on(Part)
   | scraped_patch(Rectangle)
   | leak(Source)
+  | mended_leak(Source)
   | years(Years, Climate)
 
 pub type Features = List<(Feature, Rectangle)> where it.size <= 4
@@ -97,6 +98,7 @@ fn event_line(event: Event, number: Int) -> Text {
     :scrape_on(part) => "scrape on {part.name}"
     :scraped_patch(rectangle) => "scrape on patch {rectangle.words()}"
     :leak(source) => source.line("event-{number}")
+    :mended_leak(source) => "{source.line("event-{number}")}\nyears 1 dry\nstop event-{number}"
     :years(count, climate) => "years {count} {climate.name}"
   }
 }
