@@ -32,7 +32,8 @@ Save to a folder one run at a time. Two runs at once can mix their files.
 ## Describing a panel
 
 The panel comes first, then its fittings and shelters, and then its history in order. Lengths are in
-millimetres. `X Y` is measured from the top left corner to a thing's center. examples/ has three.
+millimetres. `X Y` is measured from the top left corner to a thing's center. examples/ has four,
+and indoor-valve.panel shows how to place a streak: scrape a patch, and put a leak at its top.
 
     panel 300 200 seed 7
     seam 0 50 300 50

@@ -103,3 +103,17 @@ test "the water mask has room to show a storm, and the trickles in it" {
   levels = levels_of(draw(aged("panel 40 200 detail 1\nyears 1 stormy"), :water))
   expect 0 < (levels.min() else 0) < (levels.max() else 0) < 255
 }
+
+const indoor_valve: [u8] = embed "../examples/indoor-valve.panel"
+
+test "the indoor valve has a heavy streak under its flange, which tapers away" {
+  // The detail is lowered to make this quick, so a pixel is 2 mm across.
+  panel = aged(indoor_valve.utf8_lossy().replace(" seed ", " detail 0.5 seed "))
+  stain = levels_of(draw(panel, :stain))
+  widths = [240, 290, 370, 440, 590].map(y => {
+    stain[y / 2 * 200..(y / 2 + 1) * 200].count(level => level > 32) * 2
+  })
+
+  expect widths[1] > 40 and widths[1] > widths[2] > widths[3] > 0
+  expect widths[0] == 0 and widths[4] == 0
+}
