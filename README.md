@@ -75,14 +75,18 @@ Proved, for every panel and every year:
   unbroken chain of rusty pixels no longer than a year's creep. That this is 1.5 mm, rounded up to
   whole pixels, and that rust does creep and lift the paint, is only tested.
 - **Water.** A trickle goes down or sideways, a pixel at a time, and stays inside the panel. Every
-  pixel that it crosses is wet, and a dry year wets nothing. Where trickles start, how they get
-  around bolts and ledges, that a shelter keeps rain off, and how wet each climate is, are only
-  tested.
+  pixel that it crosses is wet, and a dry year wets nothing outside the masks of the leaks that are
+  running. Where trickles start, how they get around bolts and ledges, that a shelter keeps rain
+  off, and how wet each climate is, are only tested.
+- **Leaks.** A leak's water is never above its mouth's row. Its mask starts black, never shrinks, and
+  grows only where water ran in a year when the leak was running. Its trickles follow the rules for
+  water and stains. Which row that is, which years it runs in, that it wets all of its mouth, how far
+  it falls, and that adding it moves no other water, are only tested.
 - **Stains.** A stain grows only where one of that year's trickles ran, at or after a pixel where the
   panel was rusty. Those are the same trickles that wet the panel. No stain is ever above all of the
   rust. Every other stain gets a little fainter each year, or goes with the paint that flakes off,
-  as its grime does. Fresh paint has no stains or grime. That trickles do leave stains, and that
-  grime gathers where it's wet, is only tested.
+  as its grime does, or is scraped off. Fresh paint has no stains or grime. That trickles do leave
+  stains, and that grime gathers where it's wet, is only tested.
 - **Bleeding.** The picture also tints paint that has rust right under it. That isn't in the stain
   mask, and the rules for stains don't cover it. It goes by the pixel's wet years since it was last
   painted, and only that count is proved. That paint which has stayed dry is never tinted, and that
@@ -90,6 +94,10 @@ Proved, for every panel and every year:
 - **Coats.** Every pixel's coats are in the order they were applied. Paint goes on top, and wears off
   the top. Each coat goes on at its age, and those of one age in the order they're listed. Which
   pixels a coat covers, and that it chips, edges first, is only tested.
+- **Scrapes.** A scrape takes coats off the top, leaves each pixel that loses one clean, and changes
+  no rust. One of the whole panel or of a part leaves just those pixels bare and clean. At an age
+  with no scrape, only wear takes paint off. A scraped patch's outline and rims, and that each scrape
+  is done at its age and in its turn among the coats, are only tested.
 - **Snapshots.** An extra snapshot never alters the history. Every file is the picture or a mask of
   the panel at an age that was asked for, and that panel depends on the description and the age
   alone. A run that succeeds skips no age. Reading `--ages`, and that each snapshot has all of its

@@ -6,6 +6,8 @@ import ./frame { Frame, Spot }
 import ./noise { Noise }
 import ./rain { Terrain, batch_size }
 import ./route { Route }
+import ./runoff { Runoff }
+import ./stains { Rates, Stains, was_washed }
 
 // A leak, and each pixel that its water has ever run over.
 pub type Trail {
@@ -13,13 +15,91 @@ pub type Trail {
   pub readonly frame: Frame,
   pub readonly wetted: List<Bool>,
 }
+  claim @wetted.size == @frame.pixel_count()
+  // A leak's water is never above its mouth.
+  claim every i in 0..@wetted.size {
+    if @wetted[i] { @frame.spot(i).y >= @frame.spot_at(@leak.center).y }
+  }
+
+pub spec fn Trail.is_blank(self) -> Bool {
+  every is_wetted in @wetted { not is_wetted }
+}
+
+// Whether it has lost nothing in the year from `age`, and gained only where trickles ran, and only
+// if the leak was running.
+pub spec fn Trail.is_extended_from(self, before: Trail, age: Int, trickles: [u32]) -> Bool {
+  identical(@leak, before.leak)
+    and @wetted.size == before.wetted.size == trickles.size
+    and every i in 0..@wetted.size {
+      @wetted[i] == before.wetted[i] or (@wetted[i] and trickles[i] > 0 and @leak.runs_at(age))
+    }
+}
+
+pub spec fn Trail.covers_new_water(self, before: Runoff, after: Runoff, age: Int) -> Bool {
+  @wetted.size == before.trickles.size == after.trickles.size and every i in 0..@wetted.size {
+    (after.trickles[i] > 0) == (before.trickles[i] > 0)
+      or (after.trickles[i] > 0 and @wetted[i] and @leak.runs_at(age))
+  }
+}
 
 pub fn Trail.new(leak: Leak, frame: Frame) -> Trail {
   Trail { leak, frame, wetted: List.filled(frame.pixel_count(), false) }
 }
 
-pub fn Trail.add(edit self, route: Route) {
-  for spot in route.spots { @wetted[@frame.index(spot)] = true }
+// If the leak runs in the year that starts at `age`, adds its trickles to that year's.
+pub fn Trail.pass_year(
+  edit self,
+  terrain: Terrain,
+  noise: Noise,
+  age: Int,
+  supplies: [u16],
+  edit runoff: Runoff,
+  edit stains: Stains,
+) {
+  proved require identical(terrain.heights.frame, @frame), identical(runoff.frame, @frame)
+  proved require stains.amounts.size == @frame.pixel_count(), supplies.size == @frame.pixel_count()
+  claim identical(@frame, old @frame) and identical(runoff.frame, @frame)
+  claim stains.amounts.size == @frame.pixel_count()
+  claim @is_extended_from(old self, age, runoff.trickles)
+
+  // The water that was there already stays, and all that's added is on the trail.
+  claim every route in (old runoff).routes { runoff.routes.has(route) }
+  claim @covers_new_water(old runoff, runoff, age)
+
+  // It stains only downstream of rust.
+  claim every i in 0..@frame.pixel_count() {
+    stains.amounts[i] >= (old stains).amounts[i]
+      and (stains.amounts[i] == (old stains).amounts[i]
+        or was_washed(runoff.routes, @frame, supplies, i))
+  }
+
+  if not @leak.runs_at(age) { return }
+
+  leak = copy @leak
+  pattern = pattern_of(leak, noise)
+  var rng = pattern.of(:stains).variant(age).rng()
+  run(leak, terrain, pattern, age, route => {
+    invariant @is_extended_from(old self, age, runoff.trickles)
+    invariant @covers_new_water(old runoff, runoff, age)
+
+    @add(route)
+    runoff.add(route)
+    stains.wash(@frame, route, supplies, Rates.random(@frame, edit rng))
+  })
+}
+
+fn Trail.add(edit self, route: Route) {
+  proved require route.is_inside(@frame), route.spots[0].y == @frame.spot_at(@leak.center).y
+  claim identical(@leak, old @leak) and identical(@frame, old @frame)
+  claim every i in 0..@wetted.size { @wetted[i] == ((old @wetted)[i] or route.crosses(@frame, i)) }
+
+  for step, spot in route.spots {
+    invariant every i in 0..@wetted.size {
+      @wetted[i] == ((old @wetted)[i] or any k in 0..step { @frame.index(route.spots[k]) == i })
+    }
+
+    @wetted[@frame.index(spot)] = true
+  }
 }
 
 // The pixels from `left` to `right` in row `y`, with both ends included.
@@ -37,14 +117,14 @@ fn mouth_of(leak: Leak, frame: Frame) -> Mouth {
 }
 
 // A leak's pattern goes by its name and not its number, so that adding one never moves another.
-pub fn pattern_of(leak: Leak, noise: Noise) -> Noise {
+fn pattern_of(leak: Leak, noise: Noise) -> Noise {
   var pattern = noise.of(:leaks)
   for byte in leak.name.bytes { pattern = pattern.variant(byte) }
   pattern
 }
 
 // Passes `visit` the leak's trickles in the year that starts at `age`.
-pub fn run(leak: Leak, terrain: Terrain, pattern: Noise, age: Int, visit: fn(Route)) {
+fn run(leak: Leak, terrain: Terrain, pattern: Noise, age: Int, visit: fn(Route)) {
   frame = terrain.heights.frame
   mouth = mouth_of(leak, frame)
   year = pattern.of(:rain).variant(age)

@@ -5,7 +5,7 @@ import parallel
 import shading { vec2 }
 import ./chipping
 import ./coats { CoatNumber }
-import ./description { Area, Description, Leak, Paint, Scrape }
+import ./description { Area, Description, Job, Leak, Paint, Scrape }
 import ./field { Field }
 import ./frame { Frame }
 import ./leaks { Trail }
@@ -13,13 +13,12 @@ import ./noise { Noise }
 import ./paintwork { Paintwork, top_of }
 import ./rain { Terrain }
 import ./relief { Relief }
-import ./route { Route }
 import ./runoff { Runoff }
-import ./rust { Depth, Rust, creep_adds_a_step, has_spread_from }
+import ./rust { Rust, creep_adds_a_step, has_spread_from }
 import ./scraping { coats_kept }
 import ./stains {
   Rates, Stains, downstream_is_lower, faded, is_downstream_of_rust, is_level_with_or_below_rust,
-  supply,
+  supply, was_washed,
 }
 
 // The farthest that rust creeps in a year, in millimetres.
@@ -40,6 +39,7 @@ pub type Panel {
   pub readonly grime: List<u32>,          // dirt that water has left on the surface
   pub readonly moisture: List<u16>,       // in the year just past
   runoff: ProofOnly<Runoff>,              // the trickles of that year
+  weathered: ProofOnly<Paintwork>,        // as that year left it, before any coat or scrape
   pub readonly damp_years: List<u32>,     // since each pixel was last painted
   pub readonly trails: List<Trail> = [],  // of the leaks so far, by number
 }
@@ -48,6 +48,8 @@ pub type Panel {
   claim @paintwork.pixels.size == @frame.pixel_count() and @rust.depths.size == @frame.pixel_count()
   claim @stains.amounts.size == @frame.pixel_count() and @grime.size == @frame.pixel_count()
   claim @moisture.size == @frame.pixel_count() and @damp_years.size == @frame.pixel_count()
+  claim @weathered.pixels.size == @frame.pixel_count()
+  claim every trail in @trails { identical(trail.frame, @frame) }
   // There's never a stain without rust, or above all of it.
   claim every i in 0..@stains.amounts.size {
     if @stains.amounts[i] > 0 { is_level_with_or_below_rust(@frame, @rust.depths, i) }
@@ -58,11 +60,13 @@ pub fn Panel.new(description: Description) -> Panel {
   claim result.age == 0 and result.rust.is_absent()
   claim every amount in result.stains.amounts { amount == 0 }
   claim every years in result.damp_years { years == 0 }
+  claim every trail in result.trails { trail.is_blank() }
   claim identical(result.paintwork.applied, description.paints().filter(paint => paint.at_age == 0))
 
   frame = description.frame
   relief = Relief.new(description)
   noise = Noise.new(description.seed)
+  paintwork = Paintwork.bare(frame.pixel_count())
   var panel = Panel {
     frame,
     noise,
@@ -80,8 +84,9 @@ pub fn Panel.new(description: Description) -> Panel {
     rust: Rust.none_yet(frame.pixel_count()),
     moisture: List.filled(frame.pixel_count(), u16(0)),
     runoff: proof_only(Runoff.none_yet(frame)),
+    weathered: proof_only(paintwork),
     damp_years: List.filled(frame.pixel_count(), u32(0)),
-    paintwork: Paintwork.bare(frame.pixel_count()),
+    paintwork,
   }
 
   panel.do_due_jobs(description)
@@ -106,6 +111,12 @@ pub fn Panel.pass_year(edit self, description: Description) {
     }
   }
 
+  // Only a scrape takes off paint that the weather has left.
+  claim @weathered.is_worn_from(old @paintwork)
+  claim if not is_scrape_due(description.jobs, @age) {
+    every i in 0..@frame.pixel_count() { @is_only_covered(@weathered, i) }
+  }
+
   // The trickles that carry the stains are the ones that wet the panel, in this year's weather.
   claim @moisture == @terrain.moisture(description.climate_at(old @age).rainfall, @runoff.trickles)
 
@@ -113,14 +124,14 @@ pub fn Panel.pass_year(edit self, description: Description) {
   claim every i in 0..@frame.pixel_count() {
     @rust.depths[i] >= (old @rust).depths[i]
       and (if @moisture[i] == 0 { @rust.depths[i] == (old @rust).depths[i] })
-      and (if @was_wet_steel(old self, i) { @rust.depths[i] > 0 })
+      and (if @was_wet_steel(i) { @rust.depths[i] > 0 })
   }
 
   // Any other new rust has crept there, from that steel or from older rust.
   claim has_spread_from(@rust.depths, @sources_since(old self), @frame, creep_passes(@frame))
 
   // Fresh paint is clean. Elsewhere, a stain is what's left of last year's, unless one of this
-  // year's trickles has reached it after crossing the panel's rust.
+  // year's trickles has reached it after crossing the panel's rust, or it's been scraped off.
   claim every i in 0..@frame.pixel_count() {
     if @is_repainted(old self, i) {
       @stains.amounts[i] == 0 and @grime[i] == 0
@@ -128,17 +139,20 @@ pub fn Panel.pass_year(edit self, description: Description) {
       @stains.amounts[i] == @stain_left(old self, i)
         or (@stains.amounts[i] > @stain_left(old self, i)
           and was_washed(@runoff.routes, @frame, (old @rust).depths, i))
+        or (@is_clean(i) and is_scrape_due(description.jobs, @age))
     }
   }
 
-  // A stain grows only where it's wet, and a dry year has no moisture at all.
+  // A stain grows only where it's wet, and in a dry year that's only where a leak runs.
   claim every i in 0..@frame.pixel_count() {
     if @stains.amounts[i] > (old @stains).amounts[i] { @moisture[i] > 0 }
   }
 
-  claim if description.climate_at(old @age) == :dry {
-    every level in @moisture { level == 0 }
-  }
+  claim if description.climate_at(old @age) == :dry { @is_wet_only_from_leaks(old @age) }
+
+  // A leak's trail is blank at the age of its line, and then grows only by its running.
+  claim @has_extended_trails(old self)
+  claim every k in (old @trails).size..@trails.size { @trails[k].is_blank() }
 
   // Paint that flakes off takes its grime with it too.
   claim every i in 0..@frame.pixel_count() {
@@ -147,9 +161,13 @@ pub fn Panel.pass_year(edit self, description: Description) {
     }
   }
 
-  // Only the years in which a pixel is wet count as damp, and a new coat starts with none.
+  // Only the years in which a pixel is wet count as damp, and a new coat starts with none, even
+  // if it's scraped off at once.
   claim every i in 0..@frame.pixel_count() {
     @damp_years[i] == if @is_repainted(old self, i) { 0 } else { @damp_years_after(old self, i) }
+      or (@damp_years[i] == 0
+        and is_scrape_due(description.jobs, @age)
+        and @paintwork.applied.size > (old @paintwork).applied.size)
   }
 
   before_chipping = @paintwork.tops()
@@ -158,6 +176,7 @@ pub fn Panel.pass_year(edit self, description: Description) {
   @wet(description.climate_at(@age).rainfall)
   @corrode()
   @count_damp_year()
+  @weathered = proof_only(@paintwork)
   @age += 1
   @do_due_jobs(description)
   @start_due_leaks(description)
@@ -167,6 +186,15 @@ pub fn Panel.pass_year(edit self, description: Description) {
 pub fn Panel.leaks(self) -> List<Leak> { @trails.map(trail => trail.leak) }
 
 fn Panel.start_due_leaks(edit self, description: Description) {
+  claim @trails.size >= (old @trails).size
+  claim every k in 0..@trails.size {
+    if k < (old @trails).size {
+      identical(@trails[k], (old @trails)[k])
+    } else {
+      @trails[k].is_blank()
+    }
+  }
+
   for leak in description.leaks {
     if leak.at_age == @age { @trails.push(Trail.new(leak, @frame)) }
   }
@@ -190,9 +218,8 @@ fn Panel.wet(edit self, rainfall: F32) {
 
   // The trickles that carry the stains are the ones that wet the panel.
   claim @moisture == @terrain.moisture(rainfall, @runoff.trickles)
-  claim if rainfall == 0 {
-    every level in @moisture { level == 0 }
-  }
+  claim if rainfall == 0 { @is_wet_only_from_leaks(@age) }
+  claim @trails.size == (old @trails).size and @has_extended_trails(old self)
 
   claim every i in 0..@frame.pixel_count() {
     if was_washed(@runoff.routes, @frame, @rust.depths, i) { @moisture[i] > 0 }
@@ -226,17 +253,32 @@ fn Panel.wet(edit self, rainfall: F32) {
     @stains.wash(@frame, route, supplies, Rates.random(@frame, edit rng))
   })
 
-  for edit trail in @trails {
-    leak = copy trail.leak
-    if not leak.runs_at(@age) { continue }
+  for number in 0..@trails.size {
+    invariant @trails.size == (old @trails).size
+    invariant every trail in @trails { identical(trail.frame, @frame) }
+    invariant every k in 0..@trails.size {
+      if k < number {
+        @trails[k].is_extended_from((old @trails)[k], @age, runoff.trickles)
+      } else {
+        identical(@trails[k], (old @trails)[k])
+      }
+    }
 
-    pattern = leaks.pattern_of(leak, @noise)
-    var leak_rng = pattern.of(:stains).variant(@age).rng()
-    leaks.run(leak, @terrain, pattern, @age, route => {
-      trail.add(route)
-      runoff.add(route)
-      @stains.wash(@frame, route, supplies, Rates.random(@frame, edit leak_rng))
-    })
+    invariant if rainfall == 0 {
+      every i in 0..@frame.pixel_count() {
+        if runoff.trickles[i] > 0 {
+          any k in 0..number { @trails[k].leak.runs_at(@age) and @trails[k].wetted[i] }
+        }
+      }
+    }
+
+    invariant every i in 0..@frame.pixel_count() {
+      @stains.amounts[i] >= faded((old @stains).amounts[i])
+        and (@stains.amounts[i] == faded((old @stains).amounts[i])
+          or was_washed(runoff.routes, @frame, supplies, i))
+    }
+
+    @trails[number].pass_year(@terrain, @noise, @age, supplies, edit runoff, edit @stains)
   }
 
   prove every i in 0..@frame.pixel_count() {
@@ -327,7 +369,10 @@ fn Panel.do_due_jobs(edit self, description: Description) {
     @paintwork.applied,
     (old @paintwork).applied + description.paints().filter(paint => paint.at_age == @age),
   )
-  claim every i in 0..@frame.pixel_count() { @is_only_painted(old self, i) }
+  claim every i in 0..@frame.pixel_count() { @is_only_worked_on(old self, i) }
+  claim if not is_scrape_due(description.jobs, @age) {
+    every i in 0..@frame.pixel_count() { @is_only_painted(old self, i) }
+  }
 
   for job in description.jobs {
     match job {
@@ -356,6 +401,31 @@ fn Panel.paint(edit self, paint: Paint) {
 }
 
 fn Panel.scrape(edit self, scrape: Scrape) {
+  claim identical(@paintwork.applied, (old @paintwork).applied)
+  claim identical(@rust, old @rust) and @damp_years == old @damp_years
+
+  // Coats come off the top, and a pixel that loses any is left clean.
+  claim every i in 0..@frame.pixel_count() {
+    @paintwork.pixels[i].films.size <= (old @paintwork).pixels[i].films.size
+      and (every k, film in @paintwork.pixels[i].films {
+        film == (old @paintwork).pixels[i].films[k]
+      })
+      and (@is_untouched(old self, i) or @is_clean(i))
+  }
+
+  // The whole panel, or just the part that's named, is left bare and clean.
+  claim every i in 0..@frame.pixel_count() {
+    match scrape.area {
+      :everywhere => @is_stripped(i)
+      :on(part) => if @relief.parts.get(i) == part {
+        @is_stripped(i)
+      } else {
+        @is_untouched(old self, i)
+      }
+      :patch(_, _) => true
+    }
+  }
+
   noise = @noise.of(:scrapes).variant(@age)
   kept: List<Size?> = parallel.filled_by(@frame.pixel_count(), index => {
     coats_kept(scrape.area, @relief, noise, index, @paintwork.pixels[index].films.size)

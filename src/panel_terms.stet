@@ -5,17 +5,15 @@ spec fn Panel.is_repainted(self, before: Panel, index: Int) -> Bool {
   top_of(@paintwork.pixels[index]) is some(coat) and coat >= before.paintwork.applied.size
 }
 
-// Whether the pixel was wet and had lost all of its paint, before any new coat went on.
-spec fn Panel.was_wet_steel(self, before: Panel, index: Int) -> Bool {
-  films = @paintwork.pixels[index].films
-  @moisture[index] > 0 and (films.size == 0 or films[0].coat >= before.paintwork.applied.size)
+// Whether the pixel was wet and had lost all of its paint, before any new coat or scrape.
+spec fn Panel.was_wet_steel(self, index: Int) -> Bool {
+  @moisture[index] > 0 and @weathered.pixels[index].films.size == 0
 }
 
 // The `sources` of the year that has just passed.
 spec fn Panel.sources_since(self, before: Panel) -> [Bool] {
-  range_list(0, @frame.pixel_count()).map(i => {
-    (before.rust.depths.get(i) else 0) > 0 or @was_wet_steel(before, i)
-  })
+  range_list(0, @frame.pixel_count())
+    .map(i => { (before.rust.depths.get(i) else 0) > 0 or @was_wet_steel(i) })
 }
 
 // A stain fades, or goes altogether with the paint that it was on.
@@ -28,9 +26,18 @@ spec fn Panel.damp_years_after(self, before: Panel, index: Int) -> Int {
   Int(before.damp_years[index]) + if @moisture[index] > 0 { 1 } else { 0 }
 }
 
-// Whether one of these routes reaches the pixel at or after a rusty one.
-spec fn was_washed(routes: [Route], frame: Frame, depths: [Depth], index: Int) -> Bool {
-  any route in routes { is_downstream_of_rust(frame, route.spots, depths, index) }
+spec fn Panel.is_wet_only_from_leaks(self, age: Int) -> Bool {
+  every i in 0..@frame.pixel_count() {
+    if @moisture[i] > 0 {
+      any k in 0..@trails.size { @trails[k].leak.runs_at(age) and @trails[k].wetted[i] }
+    }
+  }
+}
+
+spec fn Panel.has_extended_trails(self, before: Panel) -> Bool {
+  @trails.size >= before.trails.size and every k in 0..before.trails.size {
+    @trails[k].is_extended_from(before.trails[k], before.age, @runoff.trickles)
+  }
 }
 
 // For each pixel, whether rust can spread from it: it's rusty already, or is bare and wet.
@@ -44,23 +51,57 @@ spec fn Panel.has_wet_steel(self) -> Bool {
   any i in 0..@moisture.size { @moisture[i] > 0 and @paintwork.pixels[i].films.size == 0 }
 }
 
+spec fn is_scrape_due(jobs: [Job], age: Int) -> Bool {
+  any job in jobs { job is :scrape(scrape) and scrape.at_age == age }
+}
+
+spec fn Panel.is_clean(self, index: Int) -> Bool {
+  @stains.amounts[index] == 0 and @grime[index] == 0
+}
+
+spec fn Panel.is_stripped(self, index: Int) -> Bool {
+  @paintwork.pixels[index].films.size == 0 and @is_clean(index)
+}
+
+spec fn Panel.is_untouched(self, before: Panel, index: Int) -> Bool {
+  @paintwork.pixels[index].films.size == before.paintwork.pixels[index].films.size
+    and top_of(@paintwork.pixels[index]) == top_of(before.paintwork.pixels[index])
+    and @stains.amounts[index] == before.stains.amounts[index]
+    and @grime[index] == before.grime[index]
+    and @damp_years[index] == before.damp_years[index]
+}
+
+// Whether a pixel has all the coats that it had, and only new ones above them.
+spec fn Panel.is_only_covered(self, before: Paintwork, index: Int) -> Bool {
+  films = @paintwork.pixels[index].films
+  under = before.pixels[index].films
+  films.size >= under.size and every k in 0..films.size {
+    if k < under.size { films[k] == under[k] } else { films[k].coat >= before.applied.size }
+  }
+}
+
 // Whether a pixel is as it was, or has new coats on top of its old ones and is clean.
 spec fn Panel.is_only_painted(self, before: Panel, index: Int) -> Bool {
-  films = @paintwork.pixels[index].films
-  under = before.paintwork.pixels[index].films
-  films.size >= under.size
-    and (every k in 0..films.size {
-      if k < under.size {
-        films[k] == under[k]
-      } else {
-        films[k].coat >= before.paintwork.applied.size
-      }
-    })
-    and if films.size == under.size {
-      @stains.amounts[index] == before.stains.amounts[index]
-        and @grime[index] == before.grime[index]
-        and @damp_years[index] == before.damp_years[index]
+  @is_only_covered(before.paintwork, index)
+    and if @paintwork.pixels[index].films.size == before.paintwork.pixels[index].films.size {
+      @is_untouched(before, index)
     } else {
-      @stains.amounts[index] == 0 and @grime[index] == 0 and @damp_years[index] == 0
+      @is_clean(index) and @damp_years[index] == 0
+    }
+}
+
+// The same, but scrapes may have taken any coats off the top, old or new.
+spec fn Panel.is_only_worked_on(self, before: Panel, index: Int) -> Bool {
+  under = before.paintwork.pixels[index].films
+  old_count = before.paintwork.applied.size
+  (@is_untouched(before, index) or @is_clean(index))
+    and (@damp_years[index] == before.damp_years[index]
+      or (@damp_years[index] == 0 and @paintwork.applied.size > old_count))
+    and every k, film in @paintwork.pixels[index].films {
+      if film.coat < old_count {
+        k < under.size and film == under[k]
+      } else {
+        @damp_years[index] == 0
+      }
     }
 }

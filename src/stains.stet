@@ -71,6 +71,11 @@ pub spec fn is_downstream_of_rust(
   }
 }
 
+// Whether one of these routes reaches the pixel at or after a rusty one.
+pub spec fn was_washed(routes: [Route], frame: Frame, supplies: [u16], index: Int) -> Bool {
+  any route in routes { is_downstream_of_rust(frame, route.spots, supplies, index) }
+}
+
 pub spec fn is_level_with_or_below_rust(frame: Frame, depths: [Depth], index: Int) -> Bool {
   any j in 0..depths.size { depths[j] > 0 and j % frame.height <= index % frame.height }
 }
