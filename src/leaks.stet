@@ -93,13 +93,7 @@ fn Trail.add(edit self, route: Route) {
   claim identical(@leak, old @leak) and identical(@frame, old @frame)
   claim every i in 0..@wetted.size { @wetted[i] == ((old @wetted)[i] or route.crosses(@frame, i)) }
 
-  for step, spot in route.spots {
-    invariant every i in 0..@wetted.size {
-      @wetted[i] == ((old @wetted)[i] or any k in 0..step { @frame.index(route.spots[k]) == i })
-    }
-
-    @wetted[@frame.index(spot)] = true
-  }
+  for spot in route.spots { @wetted[@frame.index(spot)] = true }
 }
 
 // The pixels from `left` to `right` in row `y`, with both ends included.
