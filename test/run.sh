@@ -34,9 +34,12 @@ years 3 dry
 years 10 stormy
 END
 
-"$PROGRAM" valve.panel --out once --ages 25 > /dev/null
+"$PROGRAM" valve.panel --out once --ages 25 > names
 "$PROGRAM" valve.panel --out yearly --ages "$(seq -s , 0 25)" > /dev/null
 for file in once/*; do cmp "$file" "yearly/${file#once/}"; done
+
+# These are the bytes that it gave before there were leaks and scrapes.
+test "$(cd once && xargs cat < ../names | cksum)" = "999460610 3240135"
 
 echo "years many wet" >> tank.panel
 code=0
