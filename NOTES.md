@@ -67,3 +67,7 @@ None.
 - A leak's trickles go by its name and the seed, and not by its number. Renaming it gives another
   streak, and changes nothing else's water. Names that differ only by capitals are different.
 - A leak that's stopped at the age of its line never runs, and has a black mask.
+- A leak's water can run off the panel's side, as rain does. But its one long trickle of each year
+  follows the side, so that even a leak at the edge falls at least half of its flow's distance.
+- A leak's streak is longest near the middle of its mouth, and most of its water falls well short of
+  the limit.

@@ -113,5 +113,8 @@ The proofs stop at the panel's state, and don't cover reading a description or d
 the rust, the stains and the grime out of a weathered panel in turn, and check that its picture
 changes where that layer's mask says. They also check the coats' masks against the picture's colors.
 
+That a description without leaks or scrapes gives the same bytes as before is only tested, by one
+panel's checksum.
+
 The proofs don't rule out a crash: indexes and arithmetic that aren't proved safe are checked as the
 program runs. The look was judged by eye.
