@@ -2,7 +2,11 @@
 
 ## Open questions about the spec
 
-None.
+- **Should `--only` save beside files from another description?** The ticket doesn't say, but a new
+  picture beside old masks, or a new mask beside an old picture, would break rule 6. So for now that
+  folder is refused, with exit 1. Files that match the description, byte for byte, are no obstacle, so
+  you can save the pictures first and add a mask later. The run could instead replace the old files,
+  but then it would save kinds that you didn't ask for.
 
 ## Rules that must always hold
 
@@ -20,6 +24,8 @@ None.
    until its first year has passed.
 10. A description without `leak`, `stop` or `scrape` lines gives the same files as it did before
     there were such lines, byte for byte.
+11. Each file that's saved with `--only` is the same, byte for byte, as it would be without it.
+12. A run without `--only` does just what it did before there was such an option.
 
 ## Other rules
 
@@ -61,6 +67,11 @@ None.
 - A coat has no mask at ages before it was applied.
 - A link or a folder with a stale mask's name counts as one. An output folder that can't be listed is
   refused, with exit 1.
+- A file that `--only` leaves out has to match, even if it's a mask that you've touched up by hand. One
+  that can't be read, such as a folder of that name, doesn't match.
+- At an age where `--only` saves nothing, no files are compared. A mask of a coat or a leak that the
+  age doesn't have is still refused, at every age that's asked for, whatever the kinds.
+- A mistake in `--only` comes before a refused folder. A run with nothing to save still makes its folder.
 - A scrape leaves the water mask and the leaks' masks alone, since they show where water has been.
 - A leak has to be on the panel as its line gives it, before that's rounded to pixels.
 - A leak's mouth is the pixel at `X Y`, and those in its row whose middles are within the width.
