@@ -21,6 +21,16 @@ Each age gets a lit picture, such as `age-050.ppm`, and a mask for each layer be
 | `age-050-water.ppm` | very wet in the year just past |
 | `age-050-leak-1-gland.ppm`, and so on | this leak's water has run here, in any year so far |
 
+To save just some of these, list their kinds after `--only`:
+
+    tmp/main examples/valve.panel --out tmp/valve --ages 0,10,30,50 --only picture
+    tmp/main examples/valve.panel --out tmp/valve --ages 30 --only rust,coats
+
+The kinds are `picture`, `steel`, `rust`, `coats`, `stain`, `grime`, `water` and `leaks`, in small
+letters. `coats` is every coat's mask, and `leaks` is every leak's. The files have their usual names,
+bytes and order, and a second `--only` adds to the first. A kind that an age doesn't have gives no
+file there. An unknown or empty kind is a mistake, which comes after any in the description or the ages.
+
 Files of the same names are replaced, and no file is ever deleted. So if the folder has a name such as
 `age-050-coat-*.ppm` or `age-050-leak-*.ppm`, for an age being saved, that the run wouldn't replace,
 the folder is refused: each such file is named on standard error, nothing is written for any age,

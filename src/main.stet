@@ -10,16 +10,18 @@ import ./masks
 import ./panel { Panel }
 import ./picture
 import ./reading { decode, read_description }
+import ./snapshot { Kind }
 
 // Ages a painted metal panel, and saves a lit picture and a mask of each layer at each age.
 data Options {
   panel: cli.File,   // the description of the panel and its history
   out: cli.File,     // the folder for the pictures
   ages: List<Text>,  // ages in years, such as 0,10,50 (by default, the end of the history)
+  only: List<Text>,  // save just these: picture,steel,rust,coats,stain,grime,water,leaks
 }
 
 Options is cli.Cli {
-  panel as "PANEL", out as "-o --out FOLDER", ages as "-a --ages AGES"
+  panel as "PANEL", out as "-o --out FOLDER", ages as "-a --ages AGES", only as "--only KINDS"
 }
 
 type BadInput { message: Text }
@@ -33,7 +35,7 @@ claim never uses save except [save_snapshot]
 claim never uses save_snapshot except [save_snapshots]
 
 // The history that's shown is the one that was read, whichever ages were asked for.
-claim before save_snapshots(_, description, _) {
+claim before save_snapshots(_, description, _, _) {
   last read_description returned found and identical(found, description)
 }
 
@@ -49,6 +51,14 @@ fn parse_ages(list: Str, last_age: Int) -> List<Int> {
   list.split(',').map(word => {
     if word.trim().to_int() is some(age) and 0 <= age <= last_age { return age }
     fail BadInput { message: "--ages: expected an age from 0 to {last_age}, but found '{word}'" }
+  })
+}
+
+fn parse_kinds(list: Str) -> List<Kind> {
+  list.split(',').map(word => {
+    if Kind.from_name(word.trim()) is some(kind) { return kind }
+    names = Kind.all.map(kind => kind.name).join(", ")
+    fail BadInput { message: "--only: expected one of {names}, but found '{word}'" }
   })
 }
 
@@ -68,7 +78,7 @@ fn save(folder: Path, name: Str, contents: [u8]) {
   Console.print(name)
 }
 
-fn save_snapshot(folder: Path, panel: Panel) {
+fn save_snapshot(folder: Path, panel: Panel, kinds: [Kind]) {
   // The picture and its masks are all drawn from this one panel, and from nothing else.
   claim before save(_, _, contents) {
     contents == picture.draw(panel)
@@ -79,21 +89,24 @@ fn save_snapshot(folder: Path, panel: Panel) {
 
   coats = panel.paintwork.applied
   leaks = panel.leaks()
-  save(folder, file_names.picture(panel.age), picture.draw(panel))
-  for layer in masks.layers(coats, leaks) {
-    save(folder, file_names.mask(panel.age, coats, leaks, layer), masks.draw(panel, layer))
+  for image in snapshot.images(coats, leaks) {
+    if kinds.has(image.kind()) {
+      save(folder, image.file_name(panel.age, coats, leaks), image.draw(panel))
+    }
   }
 }
 
-fn save_snapshots(folder: Path, description: Description, ages: [Int]) {
+fn save_snapshots(folder: Path, description: Description, ages: [Int], kinds: [Kind]) {
   // An extra snapshot can't alter the history, since `panel_at` isn't told of any.
-  claim before save_snapshot(_, shown) { identical(panel_at(description, shown.age), some(shown)) }
+  claim before save_snapshot(_, shown, _) {
+    identical(panel_at(description, shown.age), some(shown))
+  }
 
   // Just the ages that were asked for are saved.
-  claim before save_snapshot(_, shown) { ages.has(shown.age) }
+  claim before save_snapshot(_, shown, _) { ages.has(shown.age) }
   claim if succeeds {
     every age in ages {
-      age < 0 or any save_snapshot(_, shown) returned _ { shown.age == age }
+      age < 0 or any save_snapshot(_, shown, _) returned _ { shown.age == age }
     }
   }
 
@@ -101,10 +114,10 @@ fn save_snapshots(folder: Path, description: Description, ages: [Int]) {
   loop {
     invariant panel.age >= 0 and identical(panel_at(description, panel.age), some(panel))
     invariant every age in ages {
-      not (0 <= age < panel.age) or any save_snapshot(_, shown) returned _ { shown.age == age }
+      not (0 <= age < panel.age) or any save_snapshot(_, shown, _) returned _ { shown.age == age }
     }
 
-    if ages.has(panel.age) { save_snapshot(folder, panel) }
+    if ages.has(panel.age) { save_snapshot(folder, panel, kinds) }
     if ages.all(age => age <= panel.age) { return }
     panel.pass_year(description)
   }
@@ -116,7 +129,7 @@ fn run(options: Options) {
 
   // So is a stale mask, at any of the ages that would be saved.
   claim if fails StaleMasks(_) { io.make_folders never called and io.save never called }
-  claim before save_snapshots(folder, shown, saved_ages) {
+  claim before save_snapshots(folder, shown, saved_ages, _) {
     check_folder(folder, shown, saved_ages) returned _
   }
 
@@ -124,9 +137,11 @@ fn run(options: Options) {
   last_age = description.last_age()
   asked = options.ages.flat_map(list => parse_ages(list, last_age))
   ages: List<Int> = if asked.is_empty() { [last_age] } else { asked }
+  chosen = options.only.flat_map(list => parse_kinds(list))
+  kinds: List<Kind> = if chosen.is_empty() { copy Kind.all[..] } else { chosen }
   check_folder(options.out.path(), description, ages)
   io.make_folders(options.out.path())
-  save_snapshots(options.out.path(), description, ages)
+  save_snapshots(options.out.path(), description, ages, kinds)
 }
 
 fn report_stale(folder: cli.File, names: [Text]) -> u8 {

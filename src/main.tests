@@ -487,3 +487,166 @@ test "a stopped leak can't be stopped again, or lend its name to another" with s
       == refusal("a.panel:5: there's already a leak called 'pipe'")
   })
 }
+
+const bolted = "panel 60 40 detail 1\nbolt 30 15 12\npaint red #b8502c\nyears 3 wet\n"
+
+const two_leaks = """
+  panel 60 80 detail 1
+  paint lead #b8502c
+  years 2 wet
+  paint grey #9aa39f
+  leak gland 30 10 8 weep
+  years 1 dry
+  leak stud 10 20 4 drip
+  years 1 dry
+  """
+
+fn printed(names: [Text]) -> CommandResult {
+  CommandResult { stdout: names.map(name => "{name}\n").join("") }
+}
+
+// Runs the command on a.panel. It has to print these names, and leave just those files in out.
+fn expect_saves(options: Str, names: [Text]) {
+  expect run_command("a.panel --out out {options}") == printed(names)
+  expect files_in("out").keys().sorted() == names.sorted()
+}
+
+test "--only picture saves just the pictures, and replaces another panel's" with scenarios {
+  with_tool(() => {
+    for description in [bolted, bolted.replace("red #b8502c", "blue #6f9ba3")] {
+      write_file("a.panel", description)
+      expect_saves("--ages 0,3 --only picture", ["age-000.ppm", "age-003.ppm"])
+      expect saved("out/age-000.ppm") == picture.draw(aged(description.replace("years 3 wet", "")))
+      expect saved("out/age-003.ppm") == picture.draw(aged(description))
+    }
+  })
+}
+
+test "kinds are saved in the usual order, at the ages that have them" with scenarios {
+  with_tool(() => {
+    write_file("a.panel", two_leaks)
+    expect_saves("--ages 4,0,2 --only 'leaks, rust,picture'", [
+      "age-000.ppm",
+      "age-000-rust.ppm",
+      "age-002.ppm",
+      "age-002-rust.ppm",
+      "age-002-leak-1-gland.ppm",
+      "age-004.ppm",
+      "age-004-rust.ppm",
+      "age-004-leak-1-gland.ppm",
+      "age-004-leak-2-stud.ppm",
+    ])
+  })
+}
+
+test "a second --only adds to the first, and a kind counts once" with scenarios {
+  with_tool(() => {
+    write_file("a.panel", two_leaks)
+    expect_saves("--ages 1,2 --only stain,coats --only coats", [
+      "age-001-coat-1-lead.ppm",
+      "age-001-stain.ppm",
+      "age-002-coat-1-lead.ppm",
+      "age-002-coat-2-grey.ppm",
+      "age-002-stain.ppm",
+    ])
+  })
+}
+
+test "the eight kinds are all of the files" with scenarios {
+  with_tool(() => {
+    write_file("a.panel", two_leaks)
+    names = listing("004", ["lead", "grey"], ["gland", "stud"]).lines().map(name => "{name}")
+    expect_saves("--only water,steel,leaks,grime,coats,picture,stain,rust", names)
+  })
+}
+
+test "a run with nothing to save is no mistake" with scenarios {
+  with_tool(() => {
+    write_file("a.panel", bolted)
+    expect_saves("--only leaks", [])
+  })
+}
+
+fn kind_refusal(word: Str) -> CommandResult {
+  kinds = "picture, steel, rust, coats, stain, grime, water, leaks"
+  refusal("--only: expected one of {kinds}, but found '{word}'")
+}
+
+test "an unknown or empty kind is refused, and nothing is written" with scenarios {
+  with_tool(() => {
+    write_file("a.panel", bolted)
+    before = all_files()
+    expect run_command("a.panel --out out --only picture,Rust") == kind_refusal("Rust")
+    expect run_command("a.panel --out out --only rust,") == kind_refusal("")
+    expect run_command("a.panel --out out --only ''") == kind_refusal("")
+    expect run_command("a.panel --out out --only rust --only coat") == kind_refusal("coat")
+    expect run_command("a.panel --out out --only 'rust stain'") == kind_refusal("rust stain")
+    expect all_files() == before
+  })
+}
+
+test "a mistake in --only comes after the description and the ages, and before stale masks"
+    with scenarios {
+  with_tool(() => {
+    write_file("out/age-000-coat-1-red.ppm", "old")
+    write_file("typo", "panel 9 9\nyear 3 wet\n")
+    expect run_command("--only all typo -o out")
+      == refusal("typo:2: there's no statement called 'year'")
+    expect run_command("tank -o out --only all --ages 11")
+      == refusal("--ages: expected an age from 0 to 10, but found '11'")
+    expect run_command("tank -o out --only all --ages 0") == kind_refusal("all")
+  })
+}
+
+test "the help shows --only, with every kind" with scenarios {
+  with_tool(() => {
+    help = run_command("--help").stdout
+    line = help.lines().first_where(line => line.contains("--only KINDS")) else panic("no --only")
+    for kind in Kind.all { expect line.contains(kind.name) }
+  })
+}
+
+// A slow model of the kinds, which goes by what follows the age in a file's name.
+table Word | mark: Str {
+  picture  | ".ppm"
+  steel    | "-steel.ppm"
+  rust     | "-rust.ppm"
+  stain    | "-stain.ppm"
+  grime    | "-grime.ppm"
+  water    | "-water.ppm"
+  coats    | "-coat-"
+  leaks    | "-leak-"
+}
+
+type Words = List<Word> where 1 <= it.size <= 4
+
+fn only(words: [Word]) -> Text { "--only {words.map(word => word.name).join(",")}" }
+
+fn is_chosen(name: Str, words: [Word]) -> Bool {
+  words.any(word => name["age-000".size..].starts_with(word.mark))
+}
+
+test "--only saves just its kinds, with the bytes that they have without it" (
+  sample: Sample,
+  words: Words,
+) with scenarios {
+  last_age = read_description(sample.text()).last_age()
+  with_tool(() => {
+    write_file("sample", sample.text())
+    write_file("a.panel", sample.text())
+    names = save_ages("all", [1, last_age]).filter(name => is_chosen(name, words))
+    expect_saves("--ages 1,{last_age} {only(words)}", names)
+    for name in names { expect saved("out/{name}") == saved("all/{name}") }
+  })
+}
+
+test "a coat or a leak that's named after a kind isn't of that kind" with scenarios {
+  word = each(Word.all)
+  with_tool(() => {
+    write_file("a.panel", "panel 6 6\npaint rust #b8502c\nleak water 3 3 2 weep")
+    names = listing("000", ["rust"], ["water"]).lines().map(name => "{name}")
+    chosen = names.filter(name => is_chosen(name, [word]))
+    expect chosen.size == 1
+    expect_saves(only([word]), chosen)
+  })
+}
