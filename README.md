@@ -32,10 +32,15 @@ bytes and order, and a second `--only` adds to the first. A kind that an age doe
 file there. An unknown or empty kind is a mistake, which comes after any in the description or the ages.
 
 Files of the same names are replaced, and no file is ever deleted. So if the folder has a name such as
-`age-050-coat-*.ppm` or `age-050-leak-*.ppm`, for an age being saved, that the run wouldn't replace,
-the folder is refused: each such file is named on standard error, nothing is written for any age,
-and the exit code is 1. Move those files, or choose another folder. Other ages and other files don't
-matter, and mistakes in the description or the ages come first.
+`age-050-coat-*.ppm` or `age-050-leak-*.ppm`, for an age that you ask for, and the age has no such
+mask, the folder is refused: each such file is named on standard error, nothing is written for any
+age, and the exit code is 1. Move those files, or choose another folder. Other ages and other files
+don't matter, and mistakes in the description, the ages or the kinds come first.
+
+The folder is refused in the same way if `--only` would leave a new file beside a picture or a mask
+of the same age that isn't, byte for byte, what this description gives. So you can add masks to the
+pictures that you saved earlier, but can't mix two panels. To compare such files, the run goes through
+the history an extra time, which can take as long again.
 
 Save to a folder one run at a time. Two runs at once can mix their files.
 

@@ -93,6 +93,15 @@ pub fn Description.paints(self) -> List<Paint> {
   @jobs.filter_map(job => if job is :paint(paint) { paint } else { none })
 }
 
+// The coats and the leaks that have a mask at this age.
+pub fn Description.paints_by(self, age: Int) -> List<Paint> {
+  @paints().filter(paint => paint.at_age <= age)
+}
+
+pub fn Description.leaks_by(self, age: Int) -> List<Leak> {
+  @leaks.filter(leak => leak.at_age <= age)
+}
+
 pub fn Description.last_age(self) -> Int { @spells.last()?.ends_at_age else 0 }
 
 // The weather in the year that starts at this age.

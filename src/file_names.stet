@@ -10,15 +10,14 @@ pub fn mask(age: Int, coats: [Paint], leaks: [Leak], layer: Layer) -> Text {
   "{stem(age)}-{masks.name(coats, leaks, layer)}.ppm"
 }
 
-// Picks the names that look like a coat's or a leak's mask at one of these ages, but that saving
-// wouldn't replace. Every other layer has the same name in any description, so it can't be left
-// behind.
+// Picks the names that look like a coat's or a leak's mask at one of these ages, but that the age
+// doesn't have. Every other layer has the same name in any description.
 pub fn stale_masks(present: [Text], description: Description, ages: [Int]) -> List<Text> {
   stems = Set.of(ages.map(age => stem(age)))
   var replaced = Set<Text>()
   for age in Set.of(ages) {
-    coats = description.paints().filter(paint => paint.at_age <= age)
-    leaks = description.leaks.filter(leak => leak.at_age <= age)
+    coats = description.paints_by(age)
+    leaks = description.leaks_by(age)
     for layer in masks.layers(coats, leaks) { replaced.add(mask(age, coats, leaks, layer)) }
   }
 

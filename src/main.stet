@@ -10,7 +10,7 @@ import ./masks
 import ./panel { Panel }
 import ./picture
 import ./reading { decode, read_description }
-import ./snapshot { Kind }
+import ./snapshot { Kind, left_beside }
 
 // Ages a painted metal panel, and saves a lit picture and a mask of each layer at each age.
 data Options {
@@ -25,7 +25,10 @@ Options is cli.Cli {
 }
 
 type BadInput { message: Text }
-type StaleMasks { names: List<Text> }
+
+// Why a folder is refused: it has masks that their age doesn't have, or files that `--only` leaves
+// out and that show another panel.
+type StaleFiles { masks: List<Text>, mismatched: List<Text> }
 
 // Nothing is removed, and nothing is written except a snapshot and its folder, so the claims below
 // cover every file.
@@ -62,13 +65,47 @@ fn parse_kinds(list: Str) -> List<Kind> {
   })
 }
 
-// A mask that's left from another description may be the painter's own work, so it's never removed.
-fn check_folder(folder: Path, description: Description, ages: [Int]) {
+// A file that can't be read can't be shown to match.
+fn has_contents(folder: Path, name: Str, contents: [u8]) -> Bool {
+  found = io.read("{folder}/{name}", max_bytes: contents.size) catch _ { return false }
+  found == contents
+}
+
+// Finds the files that would stay beside the new ones, and aren't what this description gives.
+// Nothing may be saved until they've all been compared, so this ages a panel of its own.
+fn mismatched_files(
+  folder: Path,
+  present: Set<Text>,
+  description: Description,
+  ages: [Int],
+  kinds: [Kind],
+) -> List<Text> {
+  compared = ages.filter(age => not left_beside(present, description, age, kinds).is_empty())
+  if compared.is_empty() { return [] }
+
+  var panel = Panel.new(description), names = List<Text>()
+  loop {
+    if compared.has(panel.age) {
+      for (name, image) in left_beside(present, description, panel.age, kinds) {
+        if not has_contents(folder, name, image.draw(panel)) { names.push(name) }
+      }
+    }
+
+    if compared.all(age => age <= panel.age) { return names }
+    panel.pass_year(description)
+  }
+}
+
+// A file that's left from another description may be the painter's own work, so it's never removed.
+fn check_folder(folder: Path, description: Description, ages: [Int], kinds: [Kind]) {
   claim if succeeds { file_names.stale_masks(_, description, ages) returned [] }
 
   present = io.list_names(folder) catch io.Error { reason: :missing, .. } { [] }
   names = file_names.stale_masks(present, description, ages)
-  if not names.is_empty() { fail StaleMasks { names } }
+  mismatched = mismatched_files(folder, Set.of(present), description, ages, kinds)
+  if not names.is_empty() or not mismatched.is_empty() {
+    fail StaleFiles { masks: names, mismatched }
+  }
 }
 
 fn save(folder: Path, name: Str, contents: [u8]) {
@@ -127,10 +164,10 @@ fn run(options: Options) {
   // A mistake in the input is found before anything is written.
   claim if fails BadInput(_) { io.make_folders never called and io.save never called }
 
-  // So is a stale mask, at any of the ages that would be saved.
-  claim if fails StaleMasks(_) { io.make_folders never called and io.save never called }
-  claim before save_snapshots(folder, shown, saved_ages, _) {
-    check_folder(folder, shown, saved_ages) returned _
+  // So is a stale file, at any of the ages that would be saved.
+  claim if fails StaleFiles(_) { io.make_folders never called and io.save never called }
+  claim before save_snapshots(folder, shown, saved_ages, saved_kinds) {
+    check_folder(folder, shown, saved_ages, saved_kinds) returned _
   }
 
   description = load(options.panel)
@@ -139,17 +176,23 @@ fn run(options: Options) {
   ages: List<Int> = if asked.is_empty() { [last_age] } else { asked }
   chosen = options.only.flat_map(list => parse_kinds(list))
   kinds: List<Kind> = if chosen.is_empty() { copy Kind.all[..] } else { chosen }
-  check_folder(options.out.path(), description, ages)
+  check_folder(options.out.path(), description, ages, kinds)
   io.make_folders(options.out.path())
   save_snapshots(options.out.path(), description, ages, kinds)
 }
 
-fn report_stale(folder: cli.File, names: [Text]) -> u8 {
-  for name in names {
-    path = system.unquoted_line("{folder.text().trim_suffix("/")}/{name}")
-    Log.line(
-      "rust: {path}: this run wouldn't replace this mask, so move it or choose another folder"
-    )
+fn report_file(folder: cli.File, name: Str, problem: LogLine) {
+  path = system.unquoted_line("{folder.text().trim_suffix("/")}/{name}")
+  Log.line("rust: {path}: {problem}, so move it or choose another folder")
+}
+
+fn report_stale(folder: cli.File, stale: StaleFiles) -> u8 {
+  for name in stale.masks {
+    report_file(folder, name, "this run wouldn't replace this mask")
+  }
+
+  for name in stale.mismatched {
+    report_file(folder, name, "--only leaves out this file, and it doesn't match the description")
   }
 
   1
@@ -160,7 +203,7 @@ fn main() -> u8 {
   run(options) catch failure {
     return match failure {
       BadInput(bad) => io.report(2, "rust: {system.unquoted_line(bad.message)}")
-      StaleMasks(stale) => report_stale(options.out, stale.names)
+      StaleFiles(stale) => report_stale(options.out, stale)
       io.Error(e) => io.report(1, "rust: {system.unquoted_line(e.unquoted())}")
     }
   }

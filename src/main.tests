@@ -650,3 +650,129 @@ test "a coat or a leak that's named after a kind isn't of that kind" with scenar
     expect_saves(only([word]), chosen)
   })
 }
+
+// What the tool says of a folder with these files, if they're left out and show another panel.
+fn mismatch_refusal(names: [Text]) -> CommandResult {
+  problem = "--only leaves out this file, and it doesn't match the description"
+  lines = names.map(name => "rust: out/{name}: {problem}, so move it or choose another folder\n")
+  CommandResult { exit_code: 1, stderr: lines.join("") }
+}
+
+test "masks can be added to the same panel's pictures, and pictures to its masks" with scenarios {
+  with_tool(() => {
+    expect run_command("tank -o out --ages 0,5,10 --only picture").exit_code == 0
+    expect run_command("tank -o out --ages 5 --only coats")
+      == printed(["age-005-coat-1-primer.ppm", "age-005-coat-2-green.ppm"])
+    expect run_command("tank -o out --ages 0,5,10").exit_code == 0
+    before = all_files()
+    expect run_command("tank -o out --ages 10,5 --only picture")
+      == printed(["age-005.ppm", "age-010.ppm"])
+    expect all_files() == before
+  })
+}
+
+test "a mask isn't saved beside another panel's picture" with scenarios {
+  with_tool(() => {
+    write_file("a.panel", bolted)
+    expect_saves("--only picture", ["age-003.ppm"])
+    write_file("a.panel", bolted.replace("bolt 30", "bolt 20"))
+    before = all_files()
+    expect run_command("a.panel --out out --ages 0,3 --only rust")
+      == mismatch_refusal(["age-003.ppm"])
+    expect all_files() == before
+
+    // Other ages don't matter, and nor does one that gets no file.
+    expect run_command("a.panel --out out --ages 0 --only rust") == printed(["age-000-rust.ppm"])
+    expect run_command("a.panel --out out --only leaks") == printed([])
+    expect run_command("a.panel --out out --only rust,picture")
+      == printed(["age-003.ppm", "age-003-rust.ppm"])
+  })
+}
+
+test "a picture isn't saved beside another panel's masks, though their names fit" with scenarios {
+  with_tool(() => {
+    write_file("a.panel", "panel 9 9\npaint red #b8502c")
+    expect run_command("a.panel --out out").exit_code == 0
+    write_file("a.panel", "panel 9 9\npaint red #b8502c\nscrape")
+    before = all_files()
+    expect run_command("a.panel --out out --only picture")
+      == mismatch_refusal(["age-000-steel.ppm", "age-000-coat-1-red.ppm"])
+    expect all_files() == before
+
+    // Another color leaves every mask as it was.
+    write_file("a.panel", "panel 9 9\npaint red #ff0000")
+    expect run_command("a.panel --out out --only picture") == printed(["age-000.ppm"])
+  })
+}
+
+test "a file that's left out has to match in every byte, and be readable" with scenarios {
+  with_tool(() => {
+    expect run_command("tank -o out --only water").exit_code == 0
+    path = "out/age-010-water.ppm"
+    contents = saved(path)
+    (start, last) = (contents[..contents.size - 1], contents[contents.size - 1])
+    match each("longer", "shorter", "changed", "denied") {
+      "longer" => write_file(path, concat([contents, [0]]))
+      "shorter" => write_file(path, start)
+      "changed" => write_file(path, concat([start, [last ^ 1]]))
+      else => main_host().edit_disk(disk => { disk.denied = [path] })
+    }
+
+    before = all_files()
+    expect run_command("tank -o out --only picture") == mismatch_refusal(["age-010-water.ppm"])
+    expect all_files() == before
+  })
+}
+
+test "the mask of a coat that's gone is refused whatever the kinds" with scenarios {
+  with_tool(() => {
+    write_file("out/age-010-coat-1-red.ppm", "old")
+    stale = stale_refusal(["age-010-coat-1-red.ppm"])
+    expect run_command("tank -o out {only([each(Word.all)])}") == stale
+
+    write_file("out/age-010-rust.ppm", "old")
+    expect run_command("tank -o out --only picture") == CommandResult {
+      exit_code: 1,
+      stderr: stale.stderr + mismatch_refusal(["age-010-rust.ppm"]).stderr,
+    }
+  })
+}
+
+fn ages_option(ages: [Int]) -> Text { "--ages {ages.map(age => "{age}").join(",")}" }
+
+test "after any two runs with --only, a saved age shows one panel, or the second wrote nothing" (
+  first: (Steps, EarlyAges, Words),
+  second: (Steps, EarlyAges, Words),
+  is_same_panel: Bool,
+) with scenarios {
+  with_tool(() => {
+    write_sample(first.0)
+    expect run_command("sample -o out {ages_option(first.1)} {only(first.2)}").exit_code == 0
+    before = files_in("out")
+
+    // A full run into an empty folder shows what every file of these ages should be.
+    if not is_same_panel { write_sample(second.0) }
+    names = save_ages("empty", second.1)
+    chosen = names.filter(name => is_chosen(name, second.2))
+    strays = before.keys().filter(name => {
+      second.1.any(age => name.starts_with("age-00{age}")) and not names.has(name)
+    })
+
+    var expected = copy before
+    for name in chosen { expected[name] = saved("empty/{name}") }
+    wrong = names.filter(name => {
+      chosen.any(new => new.starts_with(name[.."age-000".size]))
+        and expected.get(name) is some(contents)
+        and contents != saved("empty/{name}")
+    })
+
+    outcome = run_command("sample -o out {ages_option(second.1)} {only(second.2)}")
+    if strays.is_empty() and wrong.is_empty() {
+      expect outcome == printed(chosen) and files_in("out") == expected
+    } else {
+      stderr = stale_refusal(strays.sorted()).stderr + mismatch_refusal(wrong).stderr
+      expect outcome == CommandResult { exit_code: 1, stderr } and files_in("out") == before
+      expect not is_same_panel
+    }
+  })
+}

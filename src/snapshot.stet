@@ -1,5 +1,5 @@
 // The files that show a panel at one age.
-import ./description { Leak, Paint }
+import ./description { Description, Leak, Paint }
 import ./file_names
 import ./masks { Layer }
 import ./panel { Panel }
@@ -41,4 +41,23 @@ pub fn Image.draw(self, panel: Panel) -> List<u8> {
     :picture => picture.draw(panel)
     :mask(layer) => masks.draw(panel, layer)
   }
+}
+
+// The files that are present at this age, and that saving just these kinds would leave beside the
+// new ones. There are none if the age gets no new file.
+pub fn left_beside(
+  present: Set<Text>,
+  description: Description,
+  age: Int,
+  kinds: [Kind],
+) -> List<(Text, Image)> {
+  coats = description.paints_by(age)
+  leaks = description.leaks_by(age)
+  all = images(coats, leaks)
+  if not all.any(image => kinds.has(image.kind())) { return [] }
+
+  all.filter_map(image => {
+    name = image.file_name(age, coats, leaks)
+    if present.has(name) and not kinds.has(image.kind()) { (name, image) } else { none }
+  })
 }
