@@ -67,6 +67,10 @@ fn parse_kinds(list: Str) -> List<Kind> {
 
 // A file that can't be read can't be shown to match.
 fn has_contents(folder: Path, name: Str, contents: [u8]) -> Bool {
+  claim if result {
+    any io.read(_, _) returned found { found == contents }
+  }
+
   found = io.read("{folder}/{name}", max_bytes: contents.size) catch _ { return false }
   found == contents
 }
@@ -99,6 +103,9 @@ fn mismatched_files(
 // A file that's left from another description may be the painter's own work, so it's never removed.
 fn check_folder(folder: Path, description: Description, ages: [Int], kinds: [Kind]) {
   claim if succeeds { file_names.stale_masks(_, description, ages) returned [] }
+  claim if succeeds {
+    mismatched_files(folder, _, description, ages, kinds) returned []
+  }
 
   present = io.list_names(folder) catch io.Error { reason: :missing, .. } { [] }
   names = file_names.stale_masks(present, description, ages)
@@ -124,6 +131,25 @@ fn save_snapshot(folder: Path, panel: Panel, kinds: [Kind]) {
       }
   }
 
+  // Just the chosen kinds are saved. The kinds have no say in a file's name or its bytes.
+  spec all = snapshot.images(panel.paintwork.applied, panel.leaks())
+  claim before save(_, name, contents) {
+    any image in all {
+      kinds.has(image.kind())
+        and name == image.file_name(panel.age, panel.paintwork.applied, panel.leaks())
+        and contents == image.draw(panel)
+    }
+  }
+
+  // No file of those kinds is skipped.
+  claim if succeeds {
+    every image in all {
+      not kinds.has(image.kind()) or any save(_, name, _) returned _ {
+        name == image.file_name(panel.age, panel.paintwork.applied, panel.leaks())
+      }
+    }
+  }
+
   coats = panel.paintwork.applied
   leaks = panel.leaks()
   for image in snapshot.images(coats, leaks) {
@@ -141,6 +167,7 @@ fn save_snapshots(folder: Path, description: Description, ages: [Int], kinds: [K
 
   // Just the ages that were asked for are saved.
   claim before save_snapshot(_, shown, _) { ages.has(shown.age) }
+  claim before save_snapshot(_, _, saved_kinds) { saved_kinds == kinds }
   claim if succeeds {
     every age in ages {
       age < 0 or any save_snapshot(_, shown, _) returned _ { shown.age == age }
