@@ -117,19 +117,26 @@ Proved, for every panel and every year:
   the panel at an age that was asked for, and that panel depends on the description and the age
   alone. A run that succeeds skips no age. Reading `--ages`, and that each snapshot has all of its
   files under the right names, are only tested.
-- **Mistakes.** If the description or the ages are refused, nothing has been written. Finding the
-  mistakes, and naming their lines, is only tested.
+- **Kinds.** Just the files of the chosen kinds are saved, none of those is skipped, and the choice
+  changes no file's name or bytes. Reading `--only`, that a run without it chooses every kind, which
+  files are of which kind, and their order, are only tested.
+- **Mistakes.** If the description, the ages or the kinds are refused, nothing has been written.
+  Finding the mistakes, and naming their lines, is only tested.
 - **Old masks.** No snapshot is saved until the folder has been searched for stale masks, at all of
   the ages, and none was found. If one is found, nothing has been written. No run removes a file.
   Finding the stale masks, and naming them, is only tested. Masks that another run saves in the
   meantime aren't seen.
+- **Files that `--only` leaves out.** No snapshot is saved until each one that was found has been
+  compared with what the panel of its age gives, and has matched. If one doesn't, nothing has been
+  written. Finding those files and reading the right ones, and that a folder of matching files is
+  accepted, are only tested.
 
 The proofs stop at the panel's state, and don't cover reading a description or drawing. Tests take
 the rust, the stains and the grime out of a weathered panel in turn, and check that its picture
 changes where that layer's mask says. They also check the coats' masks against the picture's colors.
 
 That a description without leaks or scrapes gives the same bytes as before is only tested, by one
-panel's checksum.
+panel's checksum. So is that a run without `--only` does.
 
 The proofs don't rule out a crash: indexes and arithmetic that aren't proved safe are checked as the
 program runs. The look was judged by eye.

@@ -10,7 +10,7 @@ import ./masks
 import ./panel { Panel }
 import ./picture
 import ./reading { decode, read_description }
-import ./snapshot { Kind, left_beside }
+import ./snapshot { Image, Kind, left_beside }
 
 // Ages a painted metal panel, and saves a lit picture and a mask of each layer at each age.
 data Options {
@@ -75,6 +75,23 @@ fn has_contents(folder: Path, name: Str, contents: [u8]) -> Bool {
   found == contents
 }
 
+fn mismatched_at(folder: Path, files: [(Text, Image)], panel: Panel) -> List<Text> {
+  claim if result.is_empty() {
+    every file in files {
+      any has_contents(_, name, contents) returned true {
+        name == file.0 and contents == file.1.draw(panel)
+      }
+    }
+  }
+
+  var names = List<Text>()
+  for (name, image) in files {
+    if not has_contents(folder, name, image.draw(panel)) { names.push(name) }
+  }
+
+  names
+}
+
 // Finds the files that would stay beside the new ones, and aren't what this description gives.
 // Nothing may be saved until they've all been compared, so this ages a panel of its own.
 fn mismatched_files(
@@ -84,15 +101,35 @@ fn mismatched_files(
   ages: [Int],
   kinds: [Kind],
 ) -> List<Text> {
+  // If none is found, every such file was compared with the panel of its own age.
+  claim if result.is_empty() {
+    every age in ages {
+      age < 0
+        or left_beside(present, description, age, kinds).is_empty()
+        or any mismatched_at(_, files, shown) returned [] {
+          files == left_beside(present, description, age, kinds)
+            and identical(panel_at(description, age), some(shown))
+        }
+    }
+  }
+
   compared = ages.filter(age => not left_beside(present, description, age, kinds).is_empty())
   if compared.is_empty() { return [] }
 
   var panel = Panel.new(description), names = List<Text>()
   loop {
-    if compared.has(panel.age) {
-      for (name, image) in left_beside(present, description, panel.age, kinds) {
-        if not has_contents(folder, name, image.draw(panel)) { names.push(name) }
+    invariant panel.age >= 0 and identical(panel_at(description, panel.age), some(panel))
+    invariant if names.is_empty() {
+      every age in compared {
+        not (0 <= age < panel.age) or any mismatched_at(_, files, shown) returned [] {
+          files == left_beside(present, description, age, kinds)
+            and identical(panel_at(description, age), some(shown))
+        }
       }
+    }
+
+    if compared.has(panel.age) {
+      names += mismatched_at(folder, left_beside(present, description, panel.age, kinds), panel)
     }
 
     if compared.all(age => age <= panel.age) { return names }
