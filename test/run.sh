@@ -59,3 +59,22 @@ code=0
 test "$code" = 1
 test "$(grep -c '^rust: stale/age-025-coat-.*\.ppm: ' error)" = 5003
 ls -A stale | cmp - before
+
+# Pictures first and masks later come to the same files as one full run.
+"$PROGRAM" valve.panel --out parts --ages 25 --only picture > /dev/null
+test "$(ls parts)" = age-025.ppm
+"$PROGRAM" valve.panel --out parts --ages 25 --only ' coats , steel,rust' > /dev/null
+"$PROGRAM" valve.panel --out parts --ages 25 --only stain,grime,water,leaks > /dev/null
+diff -r once parts
+
+# A file that's left out can't match if it's a folder, a broken link, a pipe or far too large.
+mkdir odd odd/age-025-steel.ppm
+ln -s nowhere odd/age-025-rust.ppm
+mkfifo odd/age-025-stain.ppm
+truncate -s 1G odd/age-025-grime.ppm
+ls -A odd > before
+code=0
+timeout 40 "$PROGRAM" valve.panel --out odd --only picture 2> error || code=$?
+test "$code" = 1
+test "$(grep -c '^rust: odd/age-025-.*\.ppm: --only leaves out' error)" = 4
+ls -A odd | cmp - before
