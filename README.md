@@ -83,60 +83,72 @@ part. One that's hidden, tiny or off the panel still counts, and a patch may be 
 
 ## What's proved, and what's tested
 
-Proved, for every panel and every year:
+The rules below are proved, for every panel and every year, apart from what's marked as only tested.
+Reading the description and the options, and drawing the pictures and masks, are never proved. Nor is
+it proved that the program can't crash.
+
+### How a panel ages
 
 - **Rust.** A new panel has none, and it never goes away. Steel that's bare and wet always rusts, and
-  nothing rusts on a dry pixel. Any other new rust is joined to such steel, or to older rust, by an
-  unbroken chain of rusty pixels no longer than a year's creep. That this is 1.5 mm, rounded up to
-  whole pixels, and that rust does creep and lift the paint, is only tested.
+  nothing rusts on a dry pixel. Any other new rust has crept from such steel or from older rust,
+  without a gap, and no farther than a year's limit.
+  *Only tested:* that the limit is 1.5 mm, rounded up to whole pixels, and that rust does creep and
+  lift the paint.
 - **Water.** A trickle goes down or sideways, a pixel at a time, and stays inside the panel. Every
-  pixel that it crosses is wet, and a dry year wets nothing outside the masks of the leaks that are
-  running. Where trickles start, how they get around bolts and ledges, that a shelter keeps rain
-  off, and how wet each climate is, are only tested.
-- **Leaks.** A leak's water is never above its mouth's row. Its mask starts black, never shrinks, and
-  grows only where water ran in a year when the leak was running. Its trickles follow the rules for
-  water and stains. Which row that is, which years it runs in, that it wets all of its mouth, how far
-  it falls, and that adding it moves no other water, are only tested.
-- **Stains.** A stain grows only where one of that year's trickles ran, at or after a pixel where the
-  panel was rusty. Those are the same trickles that wet the panel. No stain is ever above all of the
-  rust. Every other stain gets a little fainter each year, or goes with the paint that flakes off,
-  as its grime does, or is scraped off. Fresh paint has no stains or grime. That trickles do leave
-  stains, and that grime gathers where it's wet, is only tested.
-- **Bleeding.** The picture also tints paint that has rust right under it. That isn't in the stain
-  mask, and the rules for stains don't cover it. It goes by the pixel's wet years since it was last
-  painted, and only that count is proved. That paint which has stayed dry is never tinted, and that
-  the tint builds up over eight such years, are only tested.
+  pixel that it crosses is wet. A dry year wets nothing outside the masks of the leaks that are running.
+  *Only tested:* where trickles start, how they get around bolts and ledges, that a shelter keeps rain
+  off, which climate each year has, and how wet that is.
+- **Leaks.** A leak's water is never above its mouth. Its mask starts black, never shrinks, and grows
+  only where water ran in a year when the leak was running. Its trickles follow the rules for water
+  and stains.
+  *Only tested:* where the mouth is, that all of it is wet, which years the leak runs in, and that
+  adding it moves no other water. How far it falls is tested just on a flat sheet, and near the
+  panel's side a weld or a bolt can cut it short (see REVIEWS.md).
+- **Stains.** A stain grows only where that year's water ran, on rust or after crossing it. So no stain
+  is ever above all of the rust. A stain that isn't growing fades a little each year, unless it's
+  scraped off or painted over. Paint that flakes off takes its stains and grime with it, and fresh
+  paint has neither.
+  *Only tested:* that water does leave stains, and that grime gathers where it's wet.
+- **Bleeding.** The picture also tints paint that has rust right under it. That tint isn't in the stain
+  mask, and the rules for stains don't cover it. All that's proved is the count that it goes by: each
+  pixel's wet years since it was last painted.
+  *Only tested:* that the tint builds up over eight such years, and never shows on paint that has
+  stayed dry.
 - **Coats.** Every pixel's coats are in the order they were applied. Paint goes on top, and wears off
-  the top. Each coat goes on at its age, and those of one age in the order they're listed. Which
-  pixels a coat covers, and that it chips, edges first, is only tested.
-- **Scrapes.** A scrape takes coats off the top, leaves each pixel that loses one clean, and changes
-  no rust. One of the whole panel or of a part leaves just those pixels bare and clean. At an age
-  with no scrape, only wear takes paint off. A scraped patch's outline and rims, and that each scrape
-  is done at its age and in its turn among the coats, are only tested.
+  the top. Each coat goes on at its age, and those of one age in the order they're listed.
+  *Only tested:* which pixels a coat covers, and that it chips, edges first.
+- **Scrapes.** A scrape takes coats off the top, and changes no rust. A pixel that loses a coat loses
+  its stains and grime too. Scraping the whole panel or a part leaves all of it bare and clean, and
+  touches nothing else. At an age with no scrape, only wear takes paint off.
+  *Only tested:* which pixels belong to each part, a scraped patch's outline and rims, and that each
+  scrape is done at its age and in its turn among the coats.
+
+To check the drawing, tests take the rust, the stains and the grime out of a weathered panel in turn,
+and see that its picture changes where that layer's mask says. They also check the coats' masks
+against the picture's colors. The look was judged by eye.
+
+### What a run saves
+
 - **Snapshots.** An extra snapshot never alters the history. Every file is the picture or a mask of
-  the panel at an age that was asked for, and that panel depends on the description and the age
-  alone. A run that succeeds skips no age. Reading `--ages`, and that each snapshot has all of its
-  files under the right names, are only tested.
-- **Kinds.** Just the files of the chosen kinds are saved, none of those is skipped, and the choice
-  changes no file's name or bytes. Reading `--only`, that a run without it chooses every kind, which
-  files are of which kind, and their order, are only tested.
+  the panel at an age that was asked for, and that panel depends on the description and the age alone.
+- **Kinds.** Only files of the chosen kinds are saved, and the choice changes no file's name or bytes.
+  *Only tested:* which files are of which kind, and that a run without `--only` chooses every kind.
+- **Nothing is skipped.** Once saving has begun, it goes through every age and every file of the
+  chosen kinds, unless it fails.
+  *Only tested:* which files an age has, and that a run which exits with 0 has really written them all
+  to your folder, under the right names and in order.
 - **Mistakes.** If the description, the ages or the kinds are refused, nothing has been written.
-  Finding the mistakes, and naming their lines, is only tested.
-- **Old masks.** No snapshot is saved until the folder has been searched for stale masks, at all of
-  the ages, and none was found. If one is found, nothing has been written. No run removes a file.
-  Finding the stale masks, and naming them, is only tested. Masks that another run saves in the
-  meantime aren't seen.
-- **Files that `--only` leaves out.** No snapshot is saved until each one that was found has been
-  compared with what the panel of its age gives, and has matched. If one doesn't, nothing has been
-  written. Finding those files and reading the right ones, and that a folder of matching files is
-  accepted, are only tested.
+  *Only tested:* finding the mistakes, and naming their lines.
+- **Old masks.** Before anything is saved, the folder is searched for masks of coats or leaks that an
+  age doesn't have, at every age that was asked for. If one is found, nothing is written. No run
+  deletes a file, though it replaces those of the same names.
+  *Only tested:* that the search finds them all, and names them.
+- **Files that `--only` leaves out.** Before anything is saved, those that are found are compared with
+  what the description gives, at each age that gets a new file. If one differs, nothing is written.
+  *Only tested:* that the right files are found and read, and that matching ones are accepted.
 
-The proofs stop at the panel's state, and don't cover reading a description or drawing. Tests take
-the rust, the stains and the grime out of a weathered panel in turn, and check that its picture
-changes where that layer's mask says. They also check the coats' masks against the picture's colors.
+Neither check of the folder sees what another run saves in the meantime. And a run that fails or is
+stopped while it's saving can leave a new picture beside old masks.
 
-That a description without leaks or scrapes gives the same bytes as before is only tested, by one
-panel's checksum. So is that a run without `--only` does.
-
-The proofs don't rule out a crash: indexes and arithmetic that aren't proved safe are checked as the
-program runs. The look was judged by eye.
+A description without leaks or scrapes, run without `--only`, gives the same bytes as it did before
+those were added. That's only tested, by one panel's checksum.
