@@ -52,3 +52,61 @@ These break no written rule, but could hurt a painter.
 - Water went around bolts and rivets of 8 to 50 mm at five details. One panel at those details had
   much the same amounts of rust, stain and grime. Every letter, and both valves, looked right.
 - 16 million pixels, with a `pour` 2 m wide and ten wet years, took 50 s and 2 GB for the picture.
+
+## 2027-01-07, a second look, of 2c16160
+
+The code is the same as above, so that review's bug and questions still stand. This one found one
+more bug, in speed, and no wrong picture or mask. Times are for `stet build`, on four cores.
+
+### Bug: small patches on a large panel take minutes
+
+This is a tank's side, 2 m square at the usual detail, with a hundred spots scraped for rust to start:
+
+    {
+      echo 'panel 2000 2000'
+      echo 'paint grey #888888'
+      for x in $(seq 100 200 1900); do for y in $(seq 100 200 1900); do
+        echo "scrape on patch $x $y 30 30"
+      done; done
+    } > spots.panel
+    tmp/main spots.panel --out out --only picture
+
+- **The right answer** takes about as long as it does without the scrapes, which is 15 to 17 s. The
+  patches cover about 2% of the panel, and no year passes.
+- **The program** took 199 s, and 232 s in another run. Fifty wet years on that panel, with no
+  scrapes, take 64 s in all.
+- With `paint spot #b8502c on patch` in place of `scrape on patch`, it took 131 s.
+- A patch that changes nothing is slow too. On `panel 1000 1000`, a hundred scrapes that are wholly
+  off the panel take the run from 2.5 s to 43 s, and the picture has the same bytes.
+
+### For the owner to decide
+
+1. **A sloping weld or seam can carry a streak over a metre sideways.** On `panel 1200 700 detail 1`,
+   with `weld 0 40 1200 240`, `leak g 100 15 10 pour` and `years 20 dry`, the leak's mask follows the
+   weld to the far side. NOTES.md says only that water "spills over a ledge after 3 to 11 cm". It does,
+   but some then clings underneath, with no limit. That looks deliberate, but no page tells a painter.
+2. **A slip in a `plate` line becomes lettering, without a word.** `plate 50 50 90 40 PUMP 2` gives two
+   lines, and in `plate 50 50 90 40 5 "A"` the extra number is the first line. README.md shows lettering
+   only in quotes. Should a word without them be a mistake?
+3. **`scrape on plates` leaves the paint on a plate's letters and border.** It takes `scrape on letters`
+   as well to strip a name plate, which README.md doesn't say.
+4. **The limit on pixels doesn't bound memory.** 16 million pixels take 1.8 GB with one coat, and 5.3 GB
+   with twenty. A description has no limit on its size either: given `/dev/zero`, the run ended only
+   by being killed.
+
+### What was tried, and held
+
+Each of the first four was tried on 300 random panels, with every fitting, at details from 0.25 to 3.
+
+- Without leaks or scrapes, the names, their order and the bytes were those of a build of f2242f3,
+  from before there were any (rule 10).
+- With them, they were those of a build of 5538e9b, from before `--only`, run on one core (rule 12).
+- A leak that was added anywhere in the history changed no file before its first year, no other
+  leak's mask, and no water outside its own mask (rule 9). Stopped at once, it changed no other file.
+- Splitting each spell into single years, and adding to the history's end, changed no earlier file.
+- 600 painted and scraped patches, from 1 to 70 mm, kept within a quarter of their size.
+- Each climate gave more rust, stain and grime than the one before, and each flow more water.
+- Seams in both directions, welds and seams joined end to end, a fitting listed twice, a 160 mm rivet,
+  a 130 mm bolt, and tall and tiny plates all looked believable.
+- Names of 200 characters, folders and files with names that aren't UTF-8, `--out .`, a file as the
+  folder, and Unicode line breaks and spaces in a description were each handled or plainly refused.
