@@ -776,3 +776,18 @@ test "after any two runs with --only, a saved age shows one panel, or the second
     }
   })
 }
+
+test "a leak near the side gets past a weld or a bolt" with scenarios {
+  (fitting, leak, years) =
+    each(("weld 0 60 200 50", "20 20 10", 30), ("bolt 15 60 20", "5 20 4", 1))
+  name = "{years.zero_pad(3)}-leak-1-gland"
+  with_tool(() => {
+    write_file(
+      "a.panel",
+      "panel 200 500\n{fitting}\npaint cream #dddddd\nleak gland {leak} drip\nyears {years} dry\n",
+    )
+    expect_saves("--only leaks", ["age-{name}.ppm"])
+    mask = mask_in(name)
+    for y in 40..=439 { expect mask[y * 400..(y + 1) * 400].has(255) }
+  })
+}
