@@ -42,6 +42,13 @@ pub spec fn Trail.covers_new_water(self, before: Runoff, after: Runoff, age: Int
   }
 }
 
+// Whether water that gets to this row has fallen half of the flow's distance, or to the bottom. The
+// mouth's own row counts.
+fn is_far_enough(leak: Leak, frame: Frame, row: Int) -> Bool {
+  rows = row - frame.spot_at(leak.center).y + 1
+  F32(rows) >= leak.flow.farthest_fall / 2 * frame.pixels_per_mm or row == frame.height - 1
+}
+
 pub fn Trail.new(leak: Leak, frame: Frame) -> Trail {
   Trail { leak, frame, wetted: List.filled(frame.pixel_count(), false) }
 }
@@ -71,6 +78,13 @@ pub fn Trail.pass_year(
     stains.amounts[i] >= (old stains).amounts[i]
       and (stains.amounts[i] == (old stains).amounts[i]
         or was_washed(runoff.routes, @frame, supplies, i))
+  }
+
+  // Whatever lies in the way, one of the leak's new trickles falls far enough.
+  claim if @leak.runs_at(age) {
+    any k in (old runoff).routes.size..runoff.routes.size {
+      is_far_enough(@leak, @frame, runoff.routes[k].end().y)
+    }
   }
 
   if not @leak.runs_at(age) { return }

@@ -1,7 +1,8 @@
 import ./description { Flow }
 import ./field { Field }
+import ./panel { Panel }
 import ./reading { read_description }
-import ./samples { Across, Detail, Extent, Sample, Source, aged }
+import ./samples { Across, Detail, Extent, Features, Sample, Source, aged, feature_line }
 
 // The pixels that were wet in the year just past, a column at a time.
 fn wet_spots(text: Str) -> List<Spot> {
@@ -93,6 +94,43 @@ test "each year, some water falls half as far as its flow allows, and none farth
   run(leak, terrain, pattern_of(leak, noise), age, route => { lowest = max(lowest, route.end().y) })
   expect F32(lowest) / detail.pixels_per_mm - 3 >= limit / 2
   expect F32(lowest + 1) / detail.pixels_per_mm - 3 <= limit
+}
+
+type Height = Int where 28 <= it <= 900
+
+// The panel is so narrow that the leak and the fittings are always near a side.
+test "whatever is in its way, a leak falls half its distance or to the bottom in every year" (
+  features: Features,
+  source: Source,
+  height: Height,
+  detail: Detail,
+  seed: u32,
+) {
+  fittings = features.map(((feature, at)) => feature_line(feature, at))
+  description = read_description("""
+    panel 32 {height} detail {detail.pixels_per_mm} seed {seed}
+    {fittings.join("\n")}
+    {each("", "weld -5 45 40 35", "seam 40 50 -5 40", "flange 16 65 60", "plate 16 50 90 20")}
+    {source.line("a")}
+    years 3 dry
+    """)
+  half: F32 = match source.flow {
+    :weep => 50
+    :drip => 200
+    :pour => 750
+  }
+
+  var panel = Panel.new(description)
+  frame = panel.frame
+  for _ in 0..3 {
+    panel.pass_year(description)
+    var wet_rows = Set<Int>()
+    for index, level in panel.moisture {
+      if level > 0 { wet_rows.add(frame.spot(index).y) }
+    }
+
+    expect F32(wet_rows.size) / detail.pixels_per_mm >= half or wet_rows.has(frame.height - 1)
+  }
 }
 
 test "each flow is wetter than the last, even with no room to fall" {
