@@ -14,6 +14,8 @@
    beside it.
 2. A stain lies only where rain or a leak's water has run, downstream of the rust that it came from.
 3. Water runs down or sideways, never up, and never jumps. A leak's water is never above its mouth.
+   Each year, some of a running leak's water falls at least half of its flow's distance, or to the
+   panel's bottom, whatever lies in its way.
 4. Every pixel's coats stay in the order they were applied. Paint goes on top, and comes off the top.
 5. Asking for an extra snapshot never changes any other picture or mask.
 6. After a run succeeds, every mask of an age that it saved describes that age's picture, so long as
@@ -78,7 +80,9 @@
 - A leak's trickles go by its name and the seed, and not by its number. Renaming it gives another
   streak, and changes nothing else's water. Names that differ only by capitals are different.
 - A leak that's stopped at the age of its line never runs, and has a black mask.
-- A leak's water can run off the panel's side, as rain does. But its one long trickle of each year
-  follows the side, so that even a leak at the edge falls at least half of its flow's distance.
+- A leak's water can run off the panel's side, as rain does. In a year when none of it would fall far
+  enough, one more trickle follows the side, and spills over any fitting that's there.
+- A leak's fall is counted in whole rows, starting with its mouth's. At the usual detail, a drip from
+  row 40 has to reach row 439.
 - A leak's streak is longest near the middle of its mouth, and most of its water falls well short of
   the limit.

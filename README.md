@@ -73,7 +73,7 @@ and indoor-valve.panel shows how to place a streak: scrape a patch, and put a le
 | `shelter X Y WIDTH HEIGHT` | no rain lands here, though water can run in |
 | `paint NAME #RRGGBB [on PART]` | a coat, on everything or on `sheet`, `bolts`, `flanges`, `plates`, `letters` or `patch X Y WIDTH HEIGHT` |
 | `scrape [on PART]` | takes off every coat, with the stains and grime, everywhere or on any part that `paint` takes. Rust stays. The lower coats show as rims around a patch |
-| `leak NAME X Y WIDTH FLOW` | water from a level mouth on the panel, in every later year, even under a shelter. It falls at most 100 mm for `weep`, 400 for `drip` and 1,500 for `pour`. Each leak needs its own name |
+| `leak NAME X Y WIDTH FLOW` | water from a level mouth on the panel, in every later year, even under a shelter. It falls at most 100 mm for `weep`, 400 for `drip` and 1,500 for `pour`, and each year some falls at least half as far, or to the bottom. Each leak needs its own name |
 | `stop NAME` | that leak, which has to be running, runs in no later year. Its mask and its rust remain |
 | `years COUNT CLIMATE` | `dry`, `mild`, `wet` or `stormy` years. A dry one has no rain |
 
@@ -100,10 +100,10 @@ it proved that the program can't crash.
   off, which climate each year has, and how wet that is.
 - **Leaks.** A leak's water is never above its mouth. Its mask starts black, never shrinks, and grows
   only where water ran in a year when the leak was running. Its trickles follow the rules for water
-  and stains.
-  *Only tested:* where the mouth is, that all of it is wet, which years the leak runs in, and that
-  adding it moves no other water. How far it falls is tested just on a flat sheet, and near the
-  panel's side a weld or a bolt can cut it short (see REVIEWS.md).
+  and stains. In each year that it runs, one of them falls at least half of its flow's distance, or
+  to the panel's bottom, whatever is in its way.
+  *Only tested:* where the mouth is, that all of it is wet, which years the leak runs in, that adding
+  it moves no other water, that the distances are those in the table, and that no water falls farther.
 - **Stains.** A stain grows only where that year's water ran, on rust or after crossing it. So no stain
   is ever above all of the rust. A stain that isn't growing fades a little each year, unless it's
   scraped off or painted over. Paint that flakes off takes its stains and grime with it, and fresh

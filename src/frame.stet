@@ -6,7 +6,14 @@ pub const max_pixels = 16_000_000
 
 pub type Side = Int where 1 <= it <= max_pixels
 
-pub data Frame { width: Side, height: Side, pixels_per_mm: F32 }
+pub const min_detail: F32 = 0.25
+pub const max_detail: F32 = 4
+
+pub data Frame {
+  width: Side,
+  height: Side,
+  pixels_per_mm: F32 where min_detail <= it <= max_detail,
+}
 
 pub data Spot { x: Int, y: Int }
 

@@ -1,10 +1,11 @@
 // Where a leak's trickles start, and how far they fall. From there they run as rain does.
 import parallel
+import random { Rng }
 import shading { mix, smoothstep, vec2 }
 import ./description { Leak }
 import ./frame { Frame, Spot }
 import ./noise { Noise }
-import ./rain { Terrain, batch_size }
+import ./rain { Terrain, WayOff, batch_size }
 import ./route { Route }
 import ./runoff { Runoff }
 import ./stains { Rates, Stains, was_washed }
@@ -92,14 +93,47 @@ pub fn Trail.pass_year(
   leak = copy @leak
   pattern = pattern_of(leak, noise)
   var rng = pattern.of(:stains).variant(age).rng()
+  var lowest: Int? = none
   run(leak, terrain, pattern, age, route => {
     invariant @is_extended_from(old self, age, runoff.trickles)
     invariant @covers_new_water(old runoff, runoff, age)
+    invariant runoff.routes.size >= (old runoff).routes.size
+    invariant if lowest is some(row) {
+      any k in (old runoff).routes.size..runoff.routes.size { runoff.routes[k].end().y == row }
+    }
 
-    @add(route)
-    runoff.add(route)
-    stains.wash(@frame, route, supplies, Rates.random(@frame, edit rng))
+    @follow(route, supplies, edit rng, edit runoff, edit stains)
+    lowest = max(lowest else 0, route.end().y)
   })
+
+  // Fittings have led the longest trickles off the side. Only such a year gets this one, so that
+  // every other year keeps its pictures.
+  if not (lowest is some(row) and is_far_enough(leak, @frame, row)) {
+    route = lead_trickle(leak, terrain, pattern, age, :nowhere)
+    @follow(route, supplies, edit rng, edit runoff, edit stains)
+  }
+}
+
+fn Trail.follow(
+  edit self,
+  route: Route,
+  supplies: [u16],
+  edit rng: Rng,
+  edit runoff: Runoff,
+  edit stains: Stains,
+) {
+  proved require route.is_inside(@frame), route.spots[0].y == @frame.spot_at(@leak.center).y
+  proved require identical(runoff.frame, @frame)
+  claim identical(@leak, old @leak) and identical(@frame, old @frame)
+  claim identical(runoff.frame, @frame) and runoff.routes == (old runoff).routes + [route]
+  claim every i in 0..@wetted.size { @wetted[i] == ((old @wetted)[i] or route.crosses(@frame, i)) }
+  claim every i in 0..@wetted.size {
+    (runoff.trickles[i] > 0) == ((old runoff).trickles[i] > 0 or route.crosses(@frame, i))
+  }
+
+  @add(route)
+  runoff.add(route)
+  stains.wash(@frame, route, supplies, Rates.random(@frame, edit rng))
 }
 
 fn Trail.add(edit self, route: Route) {
@@ -137,13 +171,8 @@ fn run(leak: Leak, terrain: Terrain, pattern: Noise, age: Int, visit: fn(Route))
   mouth = mouth_of(leak, frame)
   year = pattern.of(:rain).variant(age)
 
-  // The mouth's own row counts toward the fall.
-  farthest = leak.flow.farthest_fall - 1 / frame.pixels_per_mm
-
-  // One trickle always makes a long run, even from a leak at the panel's side.
-  var lead_rng = year.variant(-1).rng()
-  lead_fall = farthest * (0.6 + F32(lead_rng.float()).powi(2) * 0.4)
-  visit(terrain.trace(frame.spot_at(leak.center), lead_fall, edit lead_rng, stays_on: true))
+  farthest = farthest_fall(leak, frame)
+  visit(lead_trickle(leak, terrain, pattern, age, :along_ledges))
 
   pixel_count = mouth.right - mouth.left + 1
   count = pixel_count * leak.flow.trickles_per_pixel
@@ -157,6 +186,28 @@ fn run(leak: Leak, terrain: Terrain, pattern: Noise, age: Int, visit: fn(Route))
 
     for route in routes { visit(route) }
   }
+}
+
+// How far water can fall below the mouth's own row, which counts toward the flow's distance.
+fn farthest_fall(leak: Leak, frame: Frame) -> F32 {
+  leak.flow.farthest_fall - 1 / frame.pixels_per_mm
+}
+
+// The year's one long trickle, from the middle of the mouth.
+fn lead_trickle(leak: Leak, terrain: Terrain, pattern: Noise, age: Int, way_off: WayOff) -> Route {
+  claim if way_off == :nowhere { is_far_enough(leak, terrain.heights.frame, result.end().y) }
+  claim result.is_inside(terrain.heights.frame)
+  claim result.spots[0] == terrain.heights.frame.spot_at(leak.center)
+
+  frame = terrain.heights.frame
+  var rng = pattern.of(:rain).variant(age).variant(-1).rng()
+  share = 0.6 + F32(rng.float()).powi(2) * 0.4
+  prove 0.59 <= share <= 1.01
+  fall = farthest_fall(leak, frame) * share
+  prove 100 <= leak.flow.farthest_fall <= 1500
+  prove leak.flow.farthest_fall * 0.55 <= fall <= 1600
+  prove leak.flow.farthest_fall / 2 * frame.pixels_per_mm <= fall * frame.pixels_per_mm <= 7000
+  terrain.trace(frame.spot_at(leak.center), fall, edit rng, way_off)
 }
 
 // How freely the mouth runs at a spot, from 0 to 1. It's weak toward its ends and in patches that

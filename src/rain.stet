@@ -88,19 +88,30 @@ pub fn Terrain.rain(self, rainfall: F32, year: Noise, visit: fn(Route)) {
   }
 }
 
-// Follows a trickle until it has fallen `length` millimetres and dried, or leaves the panel. With
-// `stays_on`, it runs down a side of the panel that it would have drifted over.
+// Where a trickle can run off the panel's side. Elsewhere it goes on down the side, and over any
+// fitting that's there.
+pub type WayOff = anywhere | along_ledges | nowhere
+
+// Follows a trickle until it has fallen `length` millimetres and dried, or leaves the panel.
 pub fn Terrain.trace(
   self,
   start: Spot,
   length: F32,
   edit rng: Rng,
-  stays_on: Bool = false,
+  way_off: WayOff = :anywhere,
 ) -> Route {
   proved require @heights.frame.has(start)
 
   // Water never runs over the border, where it would come back in at the other end of a column.
   claim result.spots[0] == start and result.is_inside(@heights.frame)
+
+  // Nothing stops a trickle that has no way off.
+  claim if way_off == :nowhere {
+    result.end().y - start.y == (length * @heights.frame.pixels_per_mm).to_int_clamped(
+      0,
+      @heights.frame.height - 1 - start.y,
+    )
+  }
 
   frame = @heights.frame
   var route = Route.new(start)
@@ -121,7 +132,7 @@ pub fn Terrain.trace(
       side: Step = if sway < 0 { :left } else { :right }
       if frame.has(route.peek(side)) {
         if not @is_blocked(route, side) { route.go(side) }
-      } else if not stays_on {
+      } else if way_off == :anywhere {
         return route
       }
 
@@ -132,7 +143,11 @@ pub fn Terrain.trace(
       free_fall = 0
       side = @way_around(route.end()) else favorite
       while detour < patience and @is_blocked(route, :down) {
-        if not frame.has(route.peek(side)) { return route }
+        if not frame.has(route.peek(side)) {
+          if way_off == :nowhere { break }
+          return route
+        }
+
         if @is_blocked(route, side) { break }
         route.go(side)
         detour += 1

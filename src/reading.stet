@@ -4,7 +4,7 @@ import shading { Rgb, Vec2, direction, srgb, vec2 }
 import ./description {
   Area, Climate, Description, Fitting, Flow, Leak, Paint, Part, Scrape, Shelter, Spell,
 }
-import ./frame { Frame, Side, max_pixels }
+import ./frame { Frame, Side, max_detail, max_pixels, min_detail }
 import ./lettering
 import ./line { Line, Mistake }
 
@@ -77,7 +77,7 @@ fn read_panel(edit line: Line) -> Description {
     if given.has(setting) { fail line.mistake("'{setting}' is given twice") }
     given.add(setting)
     match setting[..] {
-      "detail" => pixels_per_mm = line.decimal("pixels per millimetre", 0.25, 4)
+      "detail" => pixels_per_mm = line.decimal("pixels per millimetre", min_detail, max_detail)
       "seed" => seed = u32(line.whole_number("a seed", 0, u32.max_value()))
       other => fail line.mistake("expected 'detail' or 'seed', but found '{other}'")
     }

@@ -41,6 +41,18 @@ for file in once/*; do cmp "$file" "yearly/${file#once/}"; done
 # These are the bytes that it gave before there were leaks and scrapes.
 test "$(cd once && xargs cat < ../names | cksum)" = "999460610 3240135"
 
+# This leak has fallen far enough when a weld leads it off the side, so it gets no extra trickle.
+cat > side.panel <<END
+panel 200 500
+weld 0 250 200 240
+paint cream #dddddd
+leak gland 20 20 10 drip
+years 5 dry
+END
+
+"$PROGRAM" side.panel --out side > names
+test "$(cd side && xargs cat < ../names | cksum)" = "487807819 9600128"
+
 echo "years many wet" >> tank.panel
 code=0
 "$PROGRAM" tank.panel --out bad 2> error || code=$?
