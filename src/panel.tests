@@ -2,7 +2,7 @@ import ./description { Part }
 import ./frame { Spot }
 import ./masks { Layer }
 import ./picture
-import ./samples { Extent, Sample, aged, levels_of, pixels_of }
+import ./samples { Extent, Rectangle, Sample, aged, levels_of, pixels_of }
 
 fn Panel.coats_at(self, x: Int, y: Int) -> List<CoatNumber> {
   @paintwork.pixels[@frame.index(Spot { x, y })].films.map(film => film.coat)
@@ -206,6 +206,36 @@ test "a scrape takes the paint, stains and grime from just its part" (sample: Sa
       expect after.grime[index] == before.grime[index]
     }
   }
+}
+
+// A slow model of a job's area, which asks the brush and the scraper about every pixel.
+fn expect_patch_misses_nothing(history: Str, patch: Str) {
+  before = aged(history)
+  painted = aged("{history}paint new #000000 on patch {patch}")
+  scraped = aged("{history}scrape on patch {patch}")
+  coat = before.paintwork.applied.size
+  area = painted.paintwork.applied[coat].area
+  brush = before.noise.of(:coats).variant(coat)
+  scraper = before.noise.of(:scrapes).variant(before.age)
+  for index, coats in before.paintwork.pixels {
+    count = coats.films.size
+    expect painted.paintwork.pixels[index].films.size
+      == count + if is_brushed(area, before.relief, brush, index) { 1 } else { 0 }
+    kept = coats_kept(area, before.relief, scraper, index, count)
+    expect scraped.paintwork.pixels[index].films.size == (kept else count)
+    expect scraped.grime[index] == if kept is none { before.grime[index] } else { 0 }
+  }
+}
+
+test "a patch gets every pixel that its ragged edge takes in" (sample: Sample, at: Rectangle) {
+  expect_patch_misses_nothing(sample.text(), "{at.x}.3 {at.y}.7 {at.width} {at.height}.5")
+}
+
+test "so does a patch where millimetres are coarsest" {
+  expect_patch_misses_nothing(
+    "panel 100000 1 detail 1\npaint grey #888888\n",
+    each("99990.1 0.5 1.3 1", "100000 1 9 9", "-40000 0 100000 100000"),
+  )
 }
 
 test "a scrape cleans steel that was bare already" {
