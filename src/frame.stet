@@ -61,4 +61,20 @@ pub fn Frame.for_each_between(self, top_left: Vec2, bottom_right: Vec2, visit: f
   }
 }
 
+// The same pixels, as a list.
+pub fn Frame.indexes_between(self, top_left: Vec2, bottom_right: Vec2) -> List<Int> {
+  claim are_in_order(result, @pixel_count())
+
+  var indexes = List<Int>()
+  @for_each_between(top_left, bottom_right, index => indexes.push(index))
+  indexes
+}
+
+// Whether these are some of the indexes below `count`, with none given twice.
+pub spec fn are_in_order(indexes: [Int], count: Int) -> Bool {
+  every k in 0..indexes.size {
+    0 <= indexes[k] < count and every j in 0..k { indexes[j] < indexes[k] }
+  }
+}
+
 expect Frame { width: 4, height: 3, pixels_per_mm: 2 }.point(7) == vec2(1.25, 0.75)

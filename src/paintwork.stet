@@ -2,6 +2,7 @@
 import parallel
 import ./coats { CoatNumber, Coats, Film }
 import ./description { Paint }
+import ./frame { are_in_order }
 
 pub type Paintwork {
   pub readonly applied: List<Paint>,  // by coat number
@@ -28,25 +29,28 @@ pub spec fn top_of(coats: Coats) -> CoatNumber? {
   if coats.films.size == 0 { none } else { coats.films[coats.films.size - 1].coat }
 }
 
-// `grips` has the new coat's grip on each pixel, or none where the brush doesn't go.
-pub fn Paintwork.apply(edit self, paint: Paint, grips: [u32?]) {
-  require grips.size == @pixels.size
+// `grips` has the new coat's grip on each of these pixels, or none where the brush doesn't go.
+pub fn Paintwork.apply(edit self, paint: Paint, indexes: [Int], grips: [u32?]) {
+  require grips.size == indexes.size
+  proved require are_in_order(indexes, @pixels.size)
   claim @pixels.size == (old @pixels).size
   claim identical(@applied, old @applied + [paint])
 
   // The new coat goes on top of what each pixel had.
-  claim every i in 0..@pixels.size {
-    match grips[i] {
+  claim every k, i in indexes {
+    match grips[k] {
       some(grip) => @pixels[i].films
         == (old @pixels)[i].films + [Film { coat: CoatNumber((old @applied).size), grip }]
       none => @pixels[i].films == (old @pixels)[i].films
     }
   }
 
+  claim every i in 0..@pixels.size { indexes.has(i) or @pixels[i].films == (old @pixels)[i].films }
+
   coat = CoatNumber(@applied.size)
   @applied.push(paint)
-  for index in 0..@pixels.size {
-    if grips[index] is some(grip) { @pixels[index].cover(Film { coat, grip }) }
+  for k, index in indexes {
+    if grips[k] is some(grip) { @pixels[index].cover(Film { coat, grip }) }
   }
 }
 
@@ -78,19 +82,23 @@ pub fn Paintwork.wear_all(edit self, amounts: [u32]) {
   @pixels.parallel_each((index, edit coats) => coats.wear(amounts[index]))
 }
 
-// `kept` has the number of coats that stay on each pixel, or none where the scraper doesn't go.
-pub fn Paintwork.scrape(edit self, kept: [Size?]) {
-  require kept.size == @pixels.size
+// `kept` has the number of coats that stay on each of these pixels, or none where the scraper
+// doesn't go.
+pub fn Paintwork.scrape(edit self, indexes: [Int], kept: [Size?]) {
+  require kept.size == indexes.size
+  proved require are_in_order(indexes, @pixels.size)
   claim @pixels.size == (old @pixels).size
-  claim every i in 0..@pixels.size {
-    match kept[i] {
+  claim every k, i in indexes {
+    match kept[k] {
       some(count) =>
         @pixels[i].films == (old @pixels)[i].films[..min(count, (old @pixels)[i].films.size)]
       none => @pixels[i].films == (old @pixels)[i].films
     }
   }
 
-  for index in 0..@pixels.size {
-    if kept[index] is some(count) { @pixels[index].strip(count) }
+  claim every i in 0..@pixels.size { indexes.has(i) or @pixels[i].films == (old @pixels)[i].films }
+
+  for k, index in indexes {
+    if kept[k] is some(count) { @pixels[index].strip(count) }
   }
 }

@@ -7,7 +7,7 @@ import ./chipping
 import ./coats { CoatNumber }
 import ./description { Area, Description, Job, Leak, Paint, Scrape }
 import ./field { Field }
-import ./frame { Frame }
+import ./frame { Frame, are_in_order }
 import ./leaks { Trail }
 import ./noise { Noise }
 import ./paintwork { Paintwork, top_of }
@@ -346,7 +346,7 @@ fn creep_passes(frame: Frame) -> Size {
   Size((max_creep * frame.pixels_per_mm).ceil().to_int() else panic("the detail is finite"))
 }
 
-// A surface that has just been painted or uncovered is clean.
+// A surface that has just been uncovered is clean.
 fn Panel.freshen(edit self, tops_before: [CoatNumber?]) {
   claim every i in 0..@frame.pixel_count() {
     if top_of(@paintwork.pixels[i]) == tops_before[i] {
@@ -357,11 +357,13 @@ fn Panel.freshen(edit self, tops_before: [CoatNumber?]) {
   }
 
   for index, top in @paintwork.tops() {
-    if top != tops_before[index] {
-      @stains.clear_at(index)
-      @grime[index] = 0
-    }
+    if top != tops_before[index] { @clean_at(index) }
   }
+}
+
+fn Panel.clean_at(edit self, index: Int) {
+  @stains.clear_at(index)
+  @grime[index] = 0
 }
 
 fn Panel.do_due_jobs(edit self, description: Description) {
@@ -387,16 +389,26 @@ fn Panel.paint(edit self, paint: Paint) {
   claim every i in 0..@frame.pixel_count() { @is_only_painted(old self, i) }
 
   noise = @noise.of(:coats).variant(@paintwork.applied.size)
-  grips: List<u32?> = parallel.filled_by(@frame.pixel_count(), index => {
+  indexes = within_reach(paint.area, @frame)
+  grips: List<u32?> = parallel.map(indexes, index => {
     if not is_brushed(paint.area, @relief, noise, index) { return none }
     chipping.grip(@noise.of(:preparation), noise, @frame.point(index))
   })
 
-  before = @paintwork.tops()
-  @paintwork.apply(paint, grips)
-  @freshen(before)
-  for index, edit years in @damp_years {
-    if grips[index] is not none { years = 0 }
+  @paintwork.apply(paint, indexes, grips)
+  for k, index in indexes {
+    invariant every i in 0..@frame.pixel_count() {
+      if any j in 0..k { indexes[j] == i and grips[j] is not none } {
+        @is_clean(i) and @damp_years[i] == 0
+      } else {
+        @is_as_dirty_as(old self, i) and @damp_years[i] == (old @damp_years)[i]
+      }
+    }
+
+    if grips[k] is not none {
+      @clean_at(index)
+      @damp_years[index] = 0
+    }
   }
 }
 
@@ -427,18 +439,34 @@ fn Panel.scrape(edit self, scrape: Scrape) {
   }
 
   noise = @noise.of(:scrapes).variant(@age)
-  kept: List<Size?> = parallel.filled_by(@frame.pixel_count(), index => {
+  indexes = within_reach(scrape.area, @frame)
+  kept: List<Size?> = parallel.map(indexes, index => {
     coats_kept(scrape.area, @relief, noise, index, @paintwork.pixels[index].films.size)
   })
 
-  @paintwork.scrape(kept)
-
-  // `freshen` would miss the steel that was bare already.
-  for index, count in kept {
-    if count is not none {
-      @stains.clear_at(index)
-      @grime[index] = 0
+  @paintwork.scrape(indexes, kept)
+  for k, index in indexes {
+    invariant every i in 0..@frame.pixel_count() {
+      if any j in 0..k { indexes[j] == i and kept[j] is not none } {
+        @is_clean(i)
+      } else {
+        @is_as_dirty_as(old self, i)
+      }
     }
+
+    if kept[k] is not none { @clean_at(index) }
+  }
+}
+
+// The pixels that a job has to look at, so that a small patch is quick on any panel.
+fn within_reach(area: Area, frame: Frame) -> List<Int> {
+  claim are_in_order(result, frame.pixel_count())
+  claim area is :patch(_, _) or result == range_list(0, frame.pixel_count())
+
+  match area {
+    :everywhere | :on(_) => List.filled_by(frame.pixel_count(), index => index)
+    // A patch's edges stray by at most a quarter of its size, whether it's painted or scraped.
+    :patch(center, size) => frame.indexes_between(center - size * 0.75, center + size * 0.75)
   }
 }
 

@@ -59,6 +59,10 @@ spec fn Panel.is_clean(self, index: Int) -> Bool {
   @stains.amounts[index] == 0 and @grime[index] == 0
 }
 
+spec fn Panel.is_as_dirty_as(self, before: Panel, index: Int) -> Bool {
+  @stains.amounts[index] == before.stains.amounts[index] and @grime[index] == before.grime[index]
+}
+
 spec fn Panel.is_stripped(self, index: Int) -> Bool {
   @paintwork.pixels[index].films.size == 0 and @is_clean(index)
 }
@@ -66,8 +70,7 @@ spec fn Panel.is_stripped(self, index: Int) -> Bool {
 spec fn Panel.is_untouched(self, before: Panel, index: Int) -> Bool {
   @paintwork.pixels[index].films.size == before.paintwork.pixels[index].films.size
     and top_of(@paintwork.pixels[index]) == top_of(before.paintwork.pixels[index])
-    and @stains.amounts[index] == before.stains.amounts[index]
-    and @grime[index] == before.grime[index]
+    and @is_as_dirty_as(before, index)
     and @damp_years[index] == before.damp_years[index]
 }
 
