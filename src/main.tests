@@ -1,4 +1,5 @@
 // These tests run the real main on a simulated machine.
+import file_details
 import server/scenarios { CommandResult, main_host, read_file_bytes, run_command, write_file }
 import ./samples { Sample, Source, aged, levels_of }
 
@@ -789,5 +790,45 @@ test "a leak near the side gets past a weld or a bolt" with scenarios {
     expect_saves("--only leaks", ["age-{name}.ppm"])
     mask = mask_in(name)
     for y in 40..=439 { expect mask[y * 400..(y + 1) * 400].has(255) }
+  })
+}
+
+// Makes a symbolic link on the tool's machine.
+fn link(target: Path, at: Path) {
+  main_host().edit_disk(disk => {
+    with Fs, Disk, FileInfo, FileControl = edit disk {
+      file_details.make_symlink(target, at) catch e { panic("{e}") }
+    }
+  })
+}
+
+// What the tool says of a folder where these names can't be replaced.
+fn blocked_refusal(names: [Text]) -> CommandResult {
+  problem = "this is a link, a folder or a file that can't be replaced"
+  lines = names.map(name => "rust: out/{name}: {problem}, so move it or choose another folder\n")
+  CommandResult { exit_code: 1, stderr: lines.join("") }
+}
+
+const reseeded = "panel 60 60 seed 2\nbolt 30 30 12\npaint green #3c6b55\nyears 3 wet\n"
+
+test "a link or a folder with a mask's name is refused before anything is saved" with scenarios {
+  with_tool(() => {
+    write_file("a.panel", reseeded)
+    write_file("out/age-000.ppm", "old")
+    write_file("out/age-003-water.ppm/note.txt", "mine")
+    if each(true, false) {
+      write_file("out/age-003-rust.ppm/note.txt", "mine")
+    } else {
+      link("age-000.ppm", "out/age-003-rust.ppm")
+    }
+
+    before = all_files()
+    outcome = run_command("a.panel --out out --ages 0,3")
+    expect all_files().keys() == before.keys() and all_files() == before
+    expect outcome == blocked_refusal(["age-003-rust.ppm", "age-003-water.ppm"])
+
+    // Another age can still be saved.
+    expect run_command("a.panel --out out --ages 0")
+      == CommandResult { stdout: listing("000", ["green"]) }
   })
 }
