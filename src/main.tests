@@ -793,11 +793,34 @@ test "a leak near the side gets past a weld or a bolt" with scenarios {
   })
 }
 
-// Makes a symbolic link on the tool's machine.
-fn link(target: Path, at: Path) {
-  main_host().edit_disk(disk => {
-    with Fs, Disk, FileInfo, FileControl = edit disk {
-      file_details.make_symlink(target, at) catch e { panic("{e}") }
+// What can have a file's name. A link leads to "mine", to "out/mine", to "out" or to nothing.
+type Occupant =
+  | plain_file
+  | hard_link
+  | protected_file
+  | folder
+  | pipe
+  | link_out
+  | link_in
+  | link_to_folder
+  | broken_link
+
+fn occupy(name: Str, occupant: Occupant) {
+  path: Path = "out/{name}"
+  main_host().run_function(() => {
+    match occupant {
+      :plain_file => io.save(path, "mine")
+      :hard_link => file_details.make_hard_link("mine", path)
+      :protected_file => {
+        io.save(path, "mine")
+        file_details.chmod(path, 0o444)
+      }
+      :folder => io.make_folders(path)
+      :pipe => file_details.make_pipe(path, 0o644)
+      :link_out => file_details.make_symlink("../mine", path)
+      :link_in => file_details.make_symlink("mine", path)
+      :link_to_folder => file_details.make_symlink(".", path)
+      :broken_link => file_details.make_symlink("nowhere", path)
     }
   })
 }
@@ -816,12 +839,8 @@ test "a link or a folder with a mask's name is refused before anything is saved"
     write_file("a.panel", reseeded)
     write_file("out/age-000.ppm", "old")
     write_file("out/age-003-water.ppm/note.txt", "mine")
-    if each(true, false) {
-      write_file("out/age-003-rust.ppm/note.txt", "mine")
-    } else {
-      link("age-000.ppm", "out/age-003-rust.ppm")
-    }
-
+    write_file("out/mine", "mine")
+    occupy("age-003-rust.ppm", each(:folder, :link_in))
     before = all_files()
     outcome = run_command("a.panel --out out --ages 0,3")
     expect all_files().keys() == before.keys() and all_files() == before
@@ -830,5 +849,69 @@ test "a link or a folder with a mask's name is refused before anything is saved"
     // Another age can still be saved.
     expect run_command("a.panel --out out --ages 0")
       == CommandResult { stdout: listing("000", ["green"]) }
+  })
+}
+
+type Occupants = List<(u8, Occupant)> where 1 <= it.size <= 3
+
+test "whatever has a file's name, a run saves all of its files or none" (
+  steps: Steps,
+  ages: EarlyAges,
+  words: Words?,
+  occupants: Occupants,
+) with scenarios {
+  with_tool(() => {
+    write_sample(steps)
+    write_file("mine", "mine")
+    write_file("out/mine", "mine")
+    names = save_ages("empty", [0, 1, 2])
+    placed = Map.of(occupants, ((pick, occupant)) => (names[Int(pick) % names.size], occupant))
+    for name, occupant in placed { occupy(name, occupant) }
+    before = all_files()
+
+    kinds = words else copy Word.all[..]
+    chosen = names.filter(name => {
+      ages.any(age => name.starts_with("age-00{age}")) and is_chosen(name, kinds)
+    })
+
+    blocked = chosen.filter(name => {
+      placed.get(name) is some(occupant) and occupant is not :plain_file | :hard_link
+    })
+
+    left_out = names.filter(name => {
+      placed.has(name)
+        and not chosen.has(name)
+        and chosen.any(new => new.starts_with(name[.."age-000".size]))
+    })
+
+    option = if words is none { "" } else { only(kinds) }
+    outcome = run_command("sample -o out {ages_option(ages)} {option}")
+    if blocked.is_empty() and left_out.is_empty() {
+      expect outcome == printed(chosen)
+      for name in chosen { expect saved("out/{name}") == saved("empty/{name}") }
+    } else {
+      stderr = mismatch_refusal(left_out).stderr + blocked_refusal(blocked).stderr
+      expect outcome == CommandResult { exit_code: 1, stderr } and all_files() == before
+    }
+
+    expect saved("mine") == "mine".bytes and saved("out/mine") == "mine".bytes
+  })
+}
+
+test "mistakes come before a name that can't be replaced, and stale masks are named with it"
+    with scenarios {
+  with_tool(() => {
+    write_file("out/age-000.ppm/note.txt", "mine")
+    write_file("out/age-000-coat-1-red.ppm/note.txt", "mine")
+    write_file("typo", "panel 9 9\nyear 3 wet\n")
+    expect run_command("typo -o out") == refusal("typo:2: there's no statement called 'year'")
+    expect run_command("tank -o out --ages 0,11")
+      == refusal("--ages: expected an age from 0 to 10, but found '11'")
+    expect run_command("tank -o out --ages 0 --only all") == kind_refusal("all")
+    expect run_command("tank -o out --ages 0") == CommandResult {
+      exit_code: 1,
+      stderr: stale_refusal(["age-000-coat-1-red.ppm"]).stderr
+        + blocked_refusal(["age-000.ppm"]).stderr,
+    }
   })
 }
