@@ -21,13 +21,15 @@
 6. After a run succeeds, every mask of an age that it saved describes that age's picture, so long as
    runs save to a folder one at a time.
 7. A mistake in my description is pointed out by its line.
-8. A refused run writes nothing, and no run deletes a file of mine.
+8. A refused run writes nothing, and no run deletes a file of mine or writes through a link that has
+   one of its files' names.
 9. Adding a leak never moves the rain or another leak's water, and changes no picture or other mask
    until its first year has passed.
 10. A description without `leak`, `stop` or `scrape` lines gives the same files as it did before
     there were such lines, byte for byte.
 11. Each file that's saved with `--only` is the same, byte for byte, as it would be without it.
-12. A run without `--only` does just what it did before there was such an option.
+12. A run without `--only` does just what it did before there was such an option, except that a
+    leak's water falls as far as rule 3 says, and a name that can't be replaced is refused at once.
 
 ## Other rules
 
@@ -69,6 +71,10 @@
 - A coat has no mask at ages before it was applied.
 - A link or a folder with a stale mask's name counts as one. An output folder that can't be listed is
   refused, with exit 1.
+- A pipe, a device or a write-protected file with the name of a file that the run would save is
+  refused as a link or a folder is, since it too would stop the run partway.
+- A refused folder's files are all named in one run: stale masks first, then files that don't match,
+  and then names that can't be replaced.
 - A file that `--only` leaves out has to match, even if it's a mask that you've touched up by hand. One
   that can't be read, such as a folder of that name, doesn't match.
 - At an age where `--only` saves nothing, no files are compared. A mask of a coat or a leak that the

@@ -42,6 +42,10 @@ of the same age that isn't, byte for byte, what this description gives. So you c
 pictures that you saved earlier, but can't mix two panels. To compare such files, the run goes through
 the history an extra time, which can take as long again.
 
+It's also refused if a file that the run would save can't be replaced, because its name is a symbolic
+link, a folder or anything else but a plain file that you may write. Nothing is ever written through
+such a link. The output folder itself may be a link, and a hard-linked file is replaced like any other.
+
 Save to a folder one run at a time. Two runs at once can mix their files.
 
 ## Describing a panel
@@ -146,9 +150,13 @@ against the picture's colors. The look was judged by eye.
 - **Files that `--only` leaves out.** Before anything is saved, those that are found are compared with
   what the description gives, at each age that gets a new file. If one differs, nothing is written.
   *Only tested:* that the right files are found and read, and that matching ones are accepted.
+- **Names that can't be replaced.** Before anything is saved, the files' names are listed and each is
+  looked up. If one is found that can't be replaced, nothing is written.
+  *Only tested:* that the list has just the names that the run would save, that links, folders, pipes
+  and write-protected files are told from plain files, and that nothing is written through a link.
 
-Neither check of the folder sees what another run saves in the meantime. And a run that fails or is
-stopped while it's saving can leave a new picture beside old masks.
+No check of the folder sees what changes there in the meantime. And a run that's killed, or whose disk
+fills up or fails while it's saving, can leave a new picture beside old masks.
 
 A description without leaks or scrapes, run without `--only`, gives the same bytes as it did before
 those were added. That's only tested, by one panel's checksum.

@@ -1,7 +1,9 @@
 // Ages a painted metal panel, and saves pictures of it. This is the only module that uses files.
 import cli
+import file_details
 import io
 import system
+import unix { FileInfo }
 import ./description { Description }
 import ./file_names
 import ./history { panel_at }
@@ -10,7 +12,7 @@ import ./masks
 import ./panel { Panel }
 import ./picture
 import ./reading { decode, read_description }
-import ./snapshot { Image, Kind, left_beside }
+import ./snapshot { Image, Kind, left_beside, names_saved }
 
 // Ages a painted metal panel, and saves a lit picture and a mask of each layer at each age.
 data Options {
@@ -26,13 +28,24 @@ Options is cli.Cli {
 
 type BadInput { message: Text }
 
-// Why a folder is refused: it has masks that their age doesn't have, or files that `--only` leaves
-// out and that show another panel.
-type StaleFiles { masks: List<Text>, mismatched: List<Text> }
+// Why a folder is refused.
+type BadFolder {
+  stale: List<Text>,       // masks that their age doesn't have
+  mismatched: List<Text>,  // files that `--only` leaves out, and that show another panel
+  blocked: List<Text>,     // names that would be saved, and can't be replaced
+}
 
 // Nothing is removed, and nothing is written except a snapshot and its folder, so the claims below
 // cover every file.
-claim never uses files except [io.read, io.list_names, io.make_folders, io.save]
+claim never uses files except [
+  io.read,
+  io.list_names,
+  file_details.metadata,
+  FileInfo.check_access,
+  io.make_folders,
+  io.save,
+]
+
 claim never uses io.save except [save]
 claim never uses save except [save_snapshot]
 claim never uses save_snapshot except [save_snapshots]
@@ -137,6 +150,24 @@ fn mismatched_files(
   }
 }
 
+// Whether the name is free, or is a plain file that may be written. A link isn't followed.
+fn can_save(folder: Path, name: Str) -> Bool {
+  path: Path = "{folder}/{name}"
+  found = file_details.metadata(path, follow: false) else return true
+  found.kind == :file and FileInfo.check_access(path, :write) is not :failed(_)
+}
+
+// Finds the names at which saving would fail partway, and leave new files beside old ones.
+fn blocked_names(folder: Path, names: [Text]) -> List<Text> {
+  claim if succeeds and result.is_empty() {
+    every name in names {
+      any can_save(_, checked) returned true { checked == name }
+    }
+  }
+
+  names.filter(name => not can_save(folder, name))
+}
+
 // A file that's left from another description may be the painter's own work, so it's never removed.
 fn check_folder(folder: Path, description: Description, ages: [Int], kinds: [Kind]) {
   claim if succeeds { file_names.stale_masks(_, description, ages) returned [] }
@@ -144,11 +175,16 @@ fn check_folder(folder: Path, description: Description, ages: [Int], kinds: [Kin
     mismatched_files(folder, _, description, ages, kinds) returned []
   }
 
+  claim if succeeds {
+    any blocked_names(_, names) returned [] { names == names_saved(description, ages, kinds) }
+  }
+
   present = io.list_names(folder) catch io.Error { reason: :missing, .. } { [] }
-  names = file_names.stale_masks(present, description, ages)
+  stale = file_names.stale_masks(present, description, ages)
   mismatched = mismatched_files(folder, Set.of(present), description, ages, kinds)
-  if not names.is_empty() or not mismatched.is_empty() {
-    fail StaleFiles { masks: names, mismatched }
+  blocked = blocked_names(folder, names_saved(description, ages, kinds))
+  if not stale.is_empty() or not mismatched.is_empty() or not blocked.is_empty() {
+    fail BadFolder { stale, mismatched, blocked }
   }
 }
 
@@ -228,8 +264,8 @@ fn run(options: Options) {
   // A mistake in the input is found before anything is written.
   claim if fails BadInput(_) { io.make_folders never called and io.save never called }
 
-  // So is a stale file, at any of the ages that would be saved.
-  claim if fails StaleFiles(_) { io.make_folders never called and io.save never called }
+  // So is a reason to refuse the folder, at any of the ages that would be saved.
+  claim if fails BadFolder(_) { io.make_folders never called and io.save never called }
   claim before save_snapshots(folder, shown, saved_ages, saved_kinds) {
     check_folder(folder, shown, saved_ages, saved_kinds) returned _
   }
@@ -250,13 +286,17 @@ fn report_file(folder: cli.File, name: Str, problem: LogLine) {
   Log.line("rust: {path}: {problem}, so move it or choose another folder")
 }
 
-fn report_stale(folder: cli.File, stale: StaleFiles) -> u8 {
-  for name in stale.masks {
+fn report_folder(folder: cli.File, bad: BadFolder) -> u8 {
+  for name in bad.stale {
     report_file(folder, name, "this run wouldn't replace this mask")
   }
 
-  for name in stale.mismatched {
+  for name in bad.mismatched {
     report_file(folder, name, "--only leaves out this file, and it doesn't match the description")
+  }
+
+  for name in bad.blocked {
+    report_file(folder, name, "this is a link, a folder or a file that can't be replaced")
   }
 
   1
@@ -267,7 +307,7 @@ fn main() -> u8 {
   run(options) catch failure {
     return match failure {
       BadInput(bad) => io.report(2, "rust: {system.unquoted_line(bad.message)}")
-      StaleFiles(stale) => report_stale(options.out, stale)
+      BadFolder(bad) => report_folder(options.out, bad)
       io.Error(e) => io.report(1, "rust: {system.unquoted_line(e.unquoted())}")
     }
   }

@@ -43,6 +43,17 @@ pub fn Image.draw(self, panel: Panel) -> List<u8> {
   }
 }
 
+// The names of all the files that a run saves, in order.
+pub fn names_saved(description: Description, ages: [Int], kinds: [Kind]) -> List<Text> {
+  Set.of(ages).keys().sorted().flat_map(age => {
+    coats = description.paints_by(age)
+    leaks = description.leaks_by(age)
+    images(coats, leaks)
+      .filter(image => kinds.has(image.kind()))
+      .map(image => image.file_name(age, coats, leaks))
+  })
+}
+
 // The files that are present at this age, and that saving just these kinds would leave beside the
 // new ones. There are none if the age gets no new file.
 pub fn left_beside(

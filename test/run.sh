@@ -90,3 +90,26 @@ timeout 40 "$PROGRAM" valve.panel --out odd --only picture 2> error || code=$?
 test "$code" = 1
 test "$(grep -c '^rust: odd/age-025-.*\.ppm: --only leaves out' error)" = 4
 ls -A odd | cmp - before
+
+# A name that would be saved is refused if it's a link of any sort, a folder or a pipe.
+mkdir blocked blocked/age-025-steel.ppm
+echo mine | tee mine > blocked/age-000.ppm
+ln -s ../mine blocked/age-025-rust.ppm
+ln -s age-000.ppm blocked/age-025-stain.ppm
+ln -s nowhere blocked/age-025-grime.ppm
+mkfifo blocked/age-025-water.ppm
+ls -A blocked > before
+code=0
+timeout 40 "$PROGRAM" valve.panel --out blocked --ages 0,25 2> error || code=$?
+test "$code" = 1
+test "$(grep -c '^rust: blocked/age-025-.*\.ppm: this is a link, a folder' error)" = 5
+ls -A blocked | cmp - before
+test "$(cat mine blocked/age-000.ppm | uniq)" = mine
+
+# The folder itself may be a link. A hard-linked file is replaced, and its other name isn't.
+mkdir real
+ln -s real linked
+ln mine real/age-025-rust.ppm
+"$PROGRAM" valve.panel --out linked > /dev/null
+diff -r once real
+test "$(cat mine)" = mine
