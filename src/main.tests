@@ -120,7 +120,7 @@ const fitted = """
   flange 14 30 22
   bolt 14 30 9
   rivets 3 5 row 10 6 50 6
-  plate 38 32 22 16 OK
+  plate 38 32 22 16 "OK"
   paint primer #b5482a
   years 9 stormy
   paint cream #e0d5b0 on plates

@@ -85,7 +85,7 @@ type LineLength = Int where 1 <= it <= 4
 type LineLengths = List<LineLength> where 2 <= it.size <= 4
 
 test "any plate's lines read from top to bottom, as listed" (lengths: LineLengths) {
-  widths = line_widths(lengths.map(length => "H".repeat(length)).join(" "))
+  widths = line_widths(lengths.map(length => "\"{"H".repeat(length)}\"").join(" "))
   expect widths.size == lengths.size
   for i in 0..lengths.size {
     for j in 0..lengths.size {

@@ -11,7 +11,7 @@ fn Panel.coats_at(self, x: Int, y: Int) -> List<CoatNumber> {
 test "a coat can go on one kind of part, or on a patch" {
   panel = aged("""
     panel 100 100 detail 1
-    plate 50 25 90 40 I
+    plate 50 25 90 40 "I"
     bolt 20 75 10
     paint all #111111
     paint plate #222222 on plates
@@ -49,7 +49,7 @@ test "a patch covers its middle, and stays near its outline" (across: Extent, se
 test "rivets are painted with the bolts, and a plate's border with its letters" {
   panel = aged("""
     panel 100 100 detail 1
-    plate 50 25 90 40 I
+    plate 50 25 90 40 "I"
     rivet 20 75 10
     flange 70 75 30
     paint sheet #111111 on sheet

@@ -105,7 +105,8 @@ test "a coat on letters needs a plate with lettering" {
 test "a coat may cover nothing, if its part is hidden or tiny or its patch is off the panel" {
   expect mistake_in("panel 40 40\nbolt 20 20 5\nflange 20 20 30\npaint a #000000 on bolts")
     == "none"
-  expect mistake_in("panel 9 9 detail 0.25\nplate 4 4 1 1 A\npaint a #000000 on letters") == "none"
+  expect mistake_in("panel 9 9 detail 0.25\nplate 4 4 1 1 \"A\"\npaint a #000000 on letters")
+    == "none"
   expect mistake_in("panel 9 9\nflange 4 4 90\npaint a #000000 on sheet") == "none"
   expect mistake_in("panel 9 9\npaint a #000000 on patch 500 500 9 9") == "none"
 }
@@ -172,7 +173,7 @@ table Thing  | line: Str {
   ring       | "rivets 3 9 ring x 20 20"
   flange     | "flange x 20 20"
   hatch      | "plate x 20 30 30"
-  sign       | "plate x 20 30 30 A"
+  sign       | "plate x 20 30 30 \"A\""
   blank_sign | "plate x 20 30 30 \"\""
   seam       | "seam x 0 x 40"
   weld       | "weld x 0 x 40"
@@ -213,7 +214,7 @@ test "fasteners are spaced evenly along a row or around a ring" {
 
 test "a mistake in a fitting is explained" {
   expect mistake_in("panel 9 9\nbolt 1 1 0") == "2: expected a size from 1 to 100000, but found '0'"
-  expect mistake_in("panel 9 9\nplate 4 4 8 8 CAFÉ") == "2: a plate can't show 'É'"
+  expect mistake_in("panel 9 9\nplate 4 4 8 8 \"CAFÉ\"") == "2: a plate can't show 'É'"
   expect mistake_in("panel 9 9\nseam 1 1 1 1") == "2: its ends have to be 1 mm apart or more"
   expect mistake_in("panel 9 9\nbolts 2 5 arc") == "2: expected 'row' or 'ring', but found 'arc'"
   expect mistake_in("panel 9 9\nyears 1 dry\nbolt 1 1 5")

@@ -75,7 +75,7 @@ test "fittings may hang over the border, or miss the panel" {
 }
 
 test "a plate's letters stand out from it" {
-  heights = heights_with("plate 50 50 90 50 I")
+  heights = heights_with(`plate 50 50 90 50 "I"`)
   expect heights.at(50, 50) > heights.at(30, 50) > 0
   expect heights.at(50, 20) == 0
 }
@@ -106,7 +106,7 @@ test "the letters on a small tag don't run into its border" {
 type PlateSide = Int where 12 <= it <= 60
 
 test "letters keep clear of the border, on any plate" (width: PlateSide, height: PlateSide) {
-  expect is_legible(width, height, each("E", "H,", ",", `"HELT 7"`, "TE EL,"))
+  expect is_legible(width, height, each(`"E"`, `"H,"`, `","`, `"HELT 7"`, `"TE" "EL,"`))
 }
 
 test "a plate without lettering is flat, with no border" {

@@ -68,7 +68,7 @@ pub fn Sample.text(self) -> Text {
   var text = "panel 32 28 detail {@detail.pixels_per_mm} seed {@seed}\nbolt 16 8 9\n"
 
   // These are off the panel. They let a coat go on any part, whether or not it covers anything.
-  text.add("flange -99 -99 9\nplate -99 -99 9 9 A\n")
+  text.add("flange -99 -99 9\nplate -99 -99 9 9 \"A\"\n")
   for (feature, rectangle) in @features { text.add("{feature_line(feature, rectangle)}\n") }
   text.add("paint primer #b5482a on sheet\nyears 2 wet\n")
   for number, event in @events { text.add("{event_line(event, number)}\n") }
@@ -82,7 +82,7 @@ pub fn feature_line(feature: Feature, rectangle: Rectangle) -> Text {
   match feature {
     :bolt | :rivet | :flange => "{feature.name} {x} {y} {width}"
     :plate | :shelter => "{feature.name} {rectangle.words()}"
-    :lettered_plate => "plate {rectangle.words()} A.1"
+    :lettered_plate => "plate {rectangle.words()} \"A.1\""
     :seam | :weld => "{feature.name} {x} {y} {x + width} {y + height - 15}"
   }
 }

@@ -16,7 +16,7 @@ repeated() {
 sentence='THIS TANK WAS ERECTED BY THE CORPORATION IN 1898. '
 echo "plate 250 250 500 500 $(repeated 100 "\"$(repeated 4 "$sentence")\" ")" | draw
 echo "plate 250 250 500 500 \"$(repeated 400 "$sentence")\"" | draw
-echo "plate 250 250 500 500 $(repeated 20000 'E ')" | draw
+echo "plate 250 250 500 500 $(repeated 20000 '"E" ')" | draw
 
 # Thousands of small fittings, of every kind.
 for x in $(seq 5 10 495); do
@@ -24,7 +24,7 @@ for x in $(seq 5 10 495); do
     echo "bolt $x $y 2"
     echo "rivet $x $y 1"
     echo "flange $x $y 8"
-    echo "plate $x $y 9 9 No.7"
+    echo "plate $x $y 9 9 \"No.7\""
     echo "weld $x $y $((x + 2)) $y"
   done
   echo "seam 0 $x 500 $x"

@@ -13,7 +13,7 @@ age 'panel 1 1 detail 4 seed 4294967295' 'paint a #000000' 'years 1000 stormy' '
 age 'panel 100000 1 detail 0.25' 'seam -100000 0 100000 1' 'paint a #ffffff' 'years 5 stormy'
 age 'panel 1 100000 detail 0.25' 'weld 0 -100000 1 100000' 'paint a #ffffff' 'years 5 stormy'
 age 'panel 40 40' 'bolt 0 0 100000' 'rivet 100000 -100000 100000' 'flange 20 20 1' \
-  'plate 20 20 1 1 "" A' 'plate 20 20 100000 1 ""' 'bolts 10000 1 ring 20 20 1' \
+  'plate 20 20 1 1 "" "A"' 'plate 20 20 100000 1 ""' 'bolts 10000 1 ring 20 20 1' \
   'shelter 0 0 1 1' 'paint a #808080 on patch 0 0 100000 1' 'years 30 stormy'
 age 'panel 1 1' 'years 1000 dry' "paint $(printf '%0200d' 0) #ffffff"
 
