@@ -915,3 +915,35 @@ test "mistakes come before a name that can't be replaced, and stale masks are na
     }
   })
 }
+
+test "a word or a number outside quotes isn't cast on a plate" with scenarios {
+  with_tool(() => {
+    write_file("a.panel", "panel 100 100\nplate 50 50 90 40 PUMP 2\npaint green #3c6b55\n")
+    expect run_command("a.panel --out out")
+      == refusal("a.panel:2: lettering needs quotes, but found 'PUMP'")
+    write_file(
+      "a.panel",
+      """
+        panel 100 100
+        plate 50 20 90 30 "A"
+        plate 50 70 90 40 5 "A"
+        paint green #3c6b55
+        """,
+    )
+    expect run_command("a.panel --out out")
+      == refusal("a.panel:3: lettering needs quotes, but found '5'")
+    expect files_in("out").is_empty()
+
+    write_file(
+      "a.panel",
+      """
+        panel 100 100
+        plate 50 20 90 30   # a plain hatch
+        plate 50 70 90 40 "5" "" "Pump 2"   # three lines
+        paint green #3c6b55
+        scrape on plates
+        """,
+    )
+    expect_saves("--only picture", ["age-000.ppm"])
+  })
+}
