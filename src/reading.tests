@@ -221,6 +221,38 @@ test "a mistake in a fitting is explained" {
     == "3: 'bolt' has to come before the paint and the years"
 }
 
+// What can follow a plate's numbers, and the line of lettering that it gives.
+table Piece        | text: Str  | lettering: Str? {
+  word             | `"PUMP"`   | "PUMP"
+  phrase           | `" No. 2"` | " No. 2"
+  digits           | `"5"`      | "5"
+  blank            | `""`       | ""
+  bare_word        | "PUMP"     | none
+  bare_number      | "5"        | none
+  comma            | ","        | none
+  apostrophes      | "'A'"      | none
+  half_quoted      | `A"`       | none
+  unspaced_comment | "#note"    | none
+}
+
+type Pieces = List<(Piece, Bool)> where it.size <= 4
+
+test "a plate shows just what's in quotes, or its line is refused" (pieces: Pieces) {
+  var line = "plate 4 4 8 8 "
+  for (piece, is_spaced) in pieces {
+    // Only a closing quote can end a word without a space.
+    line.add(piece.text + if is_spaced or piece.lettering is none { " \t" } else { "" })
+  }
+
+  text = "panel 9 9\n{line}{each("", ` # it's "B" C`)}"
+  if pieces.first_where(it => it.0.lettering is none) is some((stray, _)) {
+    expect mistake_in(text) == "2: lettering needs quotes, but found '{stray.text}'"
+  } else {
+    lines = pieces.filter_map(((piece, _)) => piece.lettering.map(it => "{it}"))
+    expect read_description(text).fittings == [:plate(vec2(4, 4), vec2(8, 8), lines)]
+  }
+}
+
 const every_statement = """
   panel 90 60 detail 1 seed 3
   bolts 4 9 ring 30 30 40
