@@ -26,10 +26,11 @@
 9. Adding a leak never moves the rain or another leak's water, and changes no picture or other mask
    until its first year has passed.
 10. A description without `leak`, `stop` or `scrape` lines gives the same files as it did before
-    there were such lines, byte for byte.
+    there were such lines, byte for byte, unless it has lettering without quotes, which is refused.
 11. Each file that's saved with `--only` is the same, byte for byte, as it would be without it.
-12. A run without `--only` does just what it did before there was such an option, except that a
-    leak's water falls as far as rule 3 says, and a name that can't be replaced is refused at once.
+12. A run without `--only` does just what it did before there was such an option, except that it
+    refuses lettering without quotes and names that can't be replaced, and that a leak's streak gets
+    its extra trickle in a year when it would fall short of rule 3.
 
 ## Other rules
 

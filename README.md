@@ -71,7 +71,7 @@ and indoor-valve.panel shows how to place a streak: scrape a patch, and put a le
 | `bolts COUNT SIZE row X Y X Y` | evenly spaced from the first to the last. `rivets` is the same |
 | `bolts COUNT SIZE ring X Y DIAMETER` | evenly spaced around a circle |
 | `flange X Y DIAMETER` | a raised disc |
-| `plate X Y WIDTH HEIGHT ["LINE" ...]` | raised lettering, of `A-Z 0-9 . , : - + / ' ! ( ) &`. With none, it's a plain hatch |
+| `plate X Y WIDTH HEIGHT ["LINE" ...]` | raised lettering, of `A-Z 0-9 . , : - + / ' ! ( ) &`. Each line goes in double quotes, and anything else but a comment is a mistake. With none, it's a plain hatch |
 | `seam X Y X Y` | overlapping sheets. Drawn left to right, the upper one is on top |
 | `weld X Y X Y` | a weld bead |
 | `shelter X Y WIDTH HEIGHT` | no rain lands here, though water can run in |

@@ -158,7 +158,7 @@ fn read_plate(edit line: Line) -> Fitting {
   size = read_extent(edit line)
   var lines = List<Text>()
   while not line.is_finished() {
-    text = line.word("lettering")
+    text = line.quoted("lettering")
     for letter in text.chars {
       if not lettering.can_draw(letter) { fail line.mistake("a plate can't show '{letter}'") }
     }
