@@ -54,7 +54,7 @@
 - Each bolt, rivet, flange or plate sits on the fittings of earlier lines, and may hang off the panel.
 - The fasteners of one row or ring never sit on one another. Where two overlap, the higher surface
   shows, so on a flat sheet they all stand equally high.
-- `on bolts` includes rivets, and `on letters` includes a plate's border. Small letters become capitals.
+- `on bolts` includes rivets. Small letters become capitals.
 - A coat or a scrape `on letters` needs a plate with lettering. A blank line, `""`, counts, since it
   gives the plate a border.
 - A coat or a scrape on a missing part is reported only if the description has no other mistake.

@@ -81,6 +81,9 @@ and indoor-valve.panel shows how to place a streak: scrape a patch, and put a le
 | `stop NAME` | that leak, which has to be running, runs in no later year. Its mask and its rust remain |
 | `years COUNT CLIMATE` | `dry`, `mild`, `wet` or `stormy` years. A dry one has no rain |
 
+For both paint and scrapes, `plates` leaves out a plate's lettering and its border, and `letters` is
+both of those. So to strip a name plate, write `scrape on plates` and `scrape on letters`.
+
 Coats and scrapes of one age act in the order they're listed, and that age's files show the result.
 Either is a mistake on `bolts`, `flanges`, `plates` or `letters` if the description lists no such
 part. One that's hidden, tiny or off the panel still counts, and a patch may be off the panel too.

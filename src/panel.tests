@@ -64,6 +64,15 @@ test "rivets are painted with the bolts, and a plate's border with its letters" 
   expect panel.coats_at(30, 25).is_empty()
 }
 
+test "a scrape of the plates leaves their lettering and borders, which a scrape of letters takes" {
+  painted = "panel 100 50 detail 1\nplate 50 25 90 40 \"I\"\npaint all #111111\n"
+  part = each(Part.plates, Part.letters)
+  panel = aged("{painted}scrape on {part.name}")
+  expect panel.coats_at(30, 25).is_empty() == (part == :plates)
+  expect panel.coats_at(50, 25).is_empty() == (part == :letters)
+  expect panel.coats_at(30, 8).is_empty() == (part == :letters)
+}
+
 test "knocks chip even a flat sheet, and another seed gives other chips" {
   chips = [1, 2].map(seed => {
     panel = aged("panel 200 200 detail 0.5 seed {seed}\npaint grey #888888\nyears 4 dry")
