@@ -2,11 +2,7 @@
 
 ## Open questions about the spec
 
-- **Should `--only` save beside files from another description?** The ticket doesn't say, but a new
-  picture beside old masks, or a new mask beside an old picture, would break rule 6. So for now that
-  folder is refused, with exit 1. Files that match the description, byte for byte, are no obstacle, so
-  you can save the pictures first and add a mask later. The run could instead replace the old files,
-  but then it would save kinds that you didn't ask for.
+None.
 
 ## Rules that must always hold
 
@@ -31,6 +27,8 @@
 12. A run without `--only` does just what it did before there was such an option, except that it
     refuses lettering without quotes and names that can't be replaced, and that a leak's streak gets
     its extra trickle in a year when it would fall short of rule 3.
+13. `--only` never saves a file beside one of the same age that it leaves out and that doesn't match
+    the description, byte for byte. That folder is refused.
 
 ## Other rules
 
