@@ -86,7 +86,8 @@ None.
   streak, and changes nothing else's water. Names that differ only by capitals are different.
 - A leak that's stopped at the age of its line never runs, and has a black mask.
 - A leak's water can run off the panel's side, as rain does. In a year when none of it would fall far
-  enough, one more trickle follows the side, and spills over any fitting that's there.
+  enough, one more trickle follows the side, and spills over any fitting that's there. So below that
+  fitting, the streak may be just a thin line near the side.
 - A leak's fall is counted in whole rows, starting with its mouth's. At the usual detail, a drip from
   row 40 has to reach row 439.
 - A leak's streak is longest near the middle of its mouth, and most of its water falls well short of

@@ -110,7 +110,8 @@ it proved that the program can't crash.
   and stains. In each year that it runs, one of them falls at least half of its flow's distance, or
   to the panel's bottom, whatever is in its way.
   *Only tested:* where the mouth is, that all of it is wet, which years the leak runs in, that adding
-  it moves no other water, that the distances are those in the table, and that no water falls farther.
+  it moves no other water, how the half distance is worked out, and that no water falls beyond its
+  flow's distance.
 - **Stains.** A stain grows only where that year's water ran, on rust or after crossing it. So no stain
   is ever above all of the rust. A stain that isn't growing fades a little each year, unless it's
   scraped off or painted over. Paint that flakes off takes its stains and grime with it, and fresh

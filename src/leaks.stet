@@ -114,6 +114,7 @@ pub fn Trail.pass_year(
   }
 }
 
+// Runs one trickle, which wets and stains the panel and adds to the trail.
 fn Trail.follow(
   edit self,
   route: Route,
@@ -202,11 +203,14 @@ fn lead_trickle(leak: Leak, terrain: Terrain, pattern: Noise, age: Int, way_off:
   frame = terrain.heights.frame
   var rng = pattern.of(:rain).variant(age).variant(-1).rng()
   share = 0.6 + F32(rng.float()).powi(2) * 0.4
-  prove 0.59 <= share <= 1.01
   fall = farthest_fall(leak, frame) * share
+
+  // That's over half of the flow's distance, even after rounding and with the largest pixels.
+  prove 0.59 <= share <= 1.01
   prove 100 <= leak.flow.farthest_fall <= 1500
   prove leak.flow.farthest_fall * 0.55 <= fall <= 1600
   prove leak.flow.farthest_fall / 2 * frame.pixels_per_mm <= fall * frame.pixels_per_mm <= 7000
+
   terrain.trace(frame.spot_at(leak.center), fall, edit rng, way_off)
 }
 
