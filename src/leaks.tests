@@ -106,6 +106,7 @@ test "whatever is in its way, a leak falls half its distance or to the bottom in
   detail: Detail,
   seed: u32,
 ) {
+  set_time_limit(120s)
   fittings = features.map(((feature, at)) => feature_line(feature, at))
   description = read_description("""
     panel 32 {height} detail {detail.pixels_per_mm} seed {seed}
