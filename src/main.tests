@@ -947,3 +947,75 @@ test "a word or a number outside quotes isn't cast on a plate" with scenarios {
     expect_saves("--only picture", ["age-000.ppm"])
   })
 }
+
+const late_leak = """
+  panel 40 30
+  paint grey #888888
+  years 2 dry
+  leak gland 20 5 4 weep
+  years 1 dry
+  """
+
+test "the mask of a leak that began later has to match too, if it's left out" with scenarios {
+  with_tool(() => {
+    write_file("a.panel", late_leak)
+    write_file("out/age-003-leak-1-gland.ppm", "old")
+    before = all_files()
+    expect run_command("a.panel --out out --only picture")
+      == mismatch_refusal(["age-003-leak-1-gland.ppm"])
+    expect all_files() == before
+
+    // It's replaced if its kind is saved.
+    expect_saves("--ages 3,1 --ages 3 --only leaks,picture", [
+      "age-001.ppm",
+      "age-003.ppm",
+      "age-003-leak-1-gland.ppm",
+    ])
+  })
+}
+
+test "a folder with the name of a later leak's mask is refused before anything is saved"
+    with scenarios {
+  with_tool(() => {
+    write_file("a.panel", late_leak)
+    write_file("out/age-003-leak-1-gland.ppm/note.txt", "mine")
+    before = all_files()
+    expect run_command("a.panel --out out --ages 0,3")
+      == blocked_refusal(["age-003-leak-1-gland.ppm"])
+    expect all_files() == before
+  })
+}
+
+test "a leak that a weld leads off the side is carried on to row 531" with scenarios {
+  with_tool(() => {
+    write_file(
+      "a.panel",
+      "panel 200 500\nweld 0 190 200 180\npaint cream #dddddd\nleak gland 20 20 10 drip\nyears 1 dry",
+    )
+    expect_saves("--only leaks", ["age-001-leak-1-gland.ppm"])
+    for y, row in mask_in("001-leak-1-gland").chunks(400) {
+      expect row.has(255) == (40 <= y <= 531)
+    }
+  })
+}
+
+test "a late fitting or a wrong age is refused before the folder is made" with scenarios {
+  (description, options, message) = each(
+    (
+      "panel 40 30\nleak pipe 20 5 4 weep\nshelter 20 15 10 10\n",
+      "",
+      "a.panel:3: 'shelter' has to come before the leaks and the scrapes",
+    ),
+    (
+      "panel 40 30\nscrape\npaint grey #888888\nbolt 20 15 8\n",
+      "",
+      "a.panel:4: 'bolt' has to come before the paint and the years",
+    ),
+    (late_leak, "--ages 4 --only all", "--ages: expected an age from 0 to 3, but found '4'"),
+  )
+  with_tool(() => {
+    write_file("a.panel", description)
+    expect run_command("a.panel --out out {options}") == refusal(message)
+    main_host().run_function(() => { expect not io.exists("out") })
+  })
+}

@@ -53,6 +53,21 @@ END
 "$PROGRAM" side.panel --out side > names
 test "$(cd side && xargs cat < ../names | cksum)" = "487807819 9600128"
 
+# A scraped patch and a painted one, on a panel that has rusted.
+cat > patches.panel <<END
+panel 160 120 seed 3
+seam 50 40 110 40
+paint lead #b8502c
+paint green #3c6b55
+years 12 wet
+scrape on patch 40 85 30 24
+paint spot #888888 on patch 120 85 30 24
+years 4 mild
+END
+
+test "$("$PROGRAM" patches.panel --out patches --only picture)" = age-016.ppm
+test "$(cksum < patches/age-016.ppm)" = "3113028552 230415"
+
 echo "years many wet" >> tank.panel
 code=0
 "$PROGRAM" tank.panel --out bad 2> error || code=$?
