@@ -102,6 +102,19 @@ pub fn Description.leaks_by(self, age: Int) -> List<Leak> {
   @leaks.filter(leak => leak.at_age <= age)
 }
 
+// Whether the coats, and the leaks, are listed by age.
+pub spec fn Description.is_in_order(self) -> Bool {
+  @last_age() >= 0
+    and are_rising(@paints().map(paint => paint.at_age), @last_age())
+    and are_rising(@leaks.map(leak => leak.at_age), @last_age())
+}
+
+spec fn are_rising(ages: [Int], last_age: Int) -> Bool {
+  every k in 0..ages.size {
+    0 <= ages[k] <= last_age and every j in 0..k { ages[j] <= ages[k] }
+  }
+}
+
 pub fn Description.last_age(self) -> Int { @spells.last()?.ends_at_age else 0 }
 
 // The weather in the year that starts at this age.

@@ -1,4 +1,6 @@
 // What a panel is like at each age. That depends on its description, and on nothing else.
+part proofs/history
+
 import ./description { Description }
 import ./panel { Panel }
 

@@ -5,14 +5,13 @@ import io
 import system
 import unix { FileInfo }
 import ./description { Description }
-import ./file_names
-import ./history { panel_at }
+import ./history { panel_at, panel_fits_description }
 import ./line { Mistake }
 import ./masks
 import ./panel { Panel }
 import ./picture
 import ./reading { decode, read_description }
-import ./snapshot { Image, Kind, left_beside, names_saved }
+import ./snapshot { File, Kind, files_at, left_beside, names_saved, stale_masks }
 
 // Ages a painted metal panel, and saves a lit picture and a mask of each layer at each age.
 data Options {
@@ -56,6 +55,8 @@ claim before save_snapshots(_, description, _, _) {
 }
 
 fn load(file: cli.File) -> Description {
+  claim if succeeds { result.is_in_order() }
+
   contents = io.read(file.path()) catch e { fail BadInput { message: e.unquoted() } }
   read_description(decode(contents)) catch Mistake { line, message } {
     place = if line is some(number) { "{file.text()}:{number}" } else { file.text() }
@@ -88,17 +89,17 @@ fn has_contents(folder: Path, name: Str, contents: [u8]) -> Bool {
   found == contents
 }
 
-fn mismatched_at(folder: Path, files: [(Text, Image)], panel: Panel) -> List<Text> {
+fn mismatched_at(folder: Path, files: [File], panel: Panel) -> List<Text> {
   claim if result.is_empty() {
     every file in files {
       any has_contents(_, name, contents) returned true {
-        name == file.0 and contents == file.1.draw(panel)
+        name == file.name and contents == file.image.draw(panel)
       }
     }
   }
 
   var names = List<Text>()
-  for (name, image) in files {
+  for File { name, image } in files {
     if not has_contents(folder, name, image.draw(panel)) { names.push(name) }
   }
 
@@ -170,7 +171,7 @@ fn blocked_names(folder: Path, names: [Text]) -> List<Text> {
 
 // A file that's left from another description may be the painter's own work, so it's never removed.
 fn check_folder(folder: Path, description: Description, ages: [Int], kinds: [Kind]) {
-  claim if succeeds { file_names.stale_masks(_, description, ages) returned [] }
+  claim if succeeds { stale_masks(_, description, ages) returned [] }
   claim if succeeds {
     mismatched_files(folder, _, description, ages, kinds) returned []
   }
@@ -180,7 +181,7 @@ fn check_folder(folder: Path, description: Description, ages: [Int], kinds: [Kin
   }
 
   present = io.list_names(folder) catch io.Error { reason: :missing, .. } { [] }
-  stale = file_names.stale_masks(present, description, ages)
+  stale = stale_masks(present, description, ages)
   mismatched = mismatched_files(folder, Set.of(present), description, ages, kinds)
   blocked = blocked_names(folder, names_saved(description, ages, kinds))
   if not stale.is_empty() or not mismatched.is_empty() or not blocked.is_empty() {
@@ -195,7 +196,9 @@ fn save(folder: Path, name: Str, contents: [u8]) {
   Console.print(name)
 }
 
-fn save_snapshot(folder: Path, panel: Panel, kinds: [Kind]) {
+fn save_snapshot(folder: Path, description: Description, panel: Panel, kinds: [Kind]) {
+  proved require panel.has_coats_and_leaks_of(description)
+
   // The picture and its masks are all drawn from this one panel, and from nothing else.
   claim before save(_, _, contents) {
     contents == picture.draw(panel)
@@ -223,27 +226,25 @@ fn save_snapshot(folder: Path, panel: Panel, kinds: [Kind]) {
     }
   }
 
-  coats = panel.paintwork.applied
-  leaks = panel.leaks()
-  for image in snapshot.images(coats, leaks) {
-    if kinds.has(image.kind()) {
-      save(folder, image.file_name(panel.age, coats, leaks), image.draw(panel))
-    }
+  for file in files_at(description, panel.age) {
+    if file.is_among(kinds) { save(folder, file.name, file.image.draw(panel)) }
   }
 }
 
 fn save_snapshots(folder: Path, description: Description, ages: [Int], kinds: [Kind]) {
+  proved require description.is_in_order()
+
   // An extra snapshot can't alter the history, since `panel_at` isn't told of any.
-  claim before save_snapshot(_, shown, _) {
+  claim before save_snapshot(_, _, shown, _) {
     identical(panel_at(description, shown.age), some(shown))
   }
 
   // Just the ages that were asked for are saved.
-  claim before save_snapshot(_, shown, _) { ages.has(shown.age) }
-  claim before save_snapshot(_, _, saved_kinds) { saved_kinds == kinds }
+  claim before save_snapshot(_, _, shown, _) { ages.has(shown.age) }
+  claim before save_snapshot(_, _, _, saved_kinds) { saved_kinds == kinds }
   claim if succeeds {
     every age in ages {
-      age < 0 or any save_snapshot(_, shown, _) returned _ { shown.age == age }
+      age < 0 or any save_snapshot(_, _, shown, _) returned _ { shown.age == age }
     }
   }
 
@@ -251,10 +252,12 @@ fn save_snapshots(folder: Path, description: Description, ages: [Int], kinds: [K
   loop {
     invariant panel.age >= 0 and identical(panel_at(description, panel.age), some(panel))
     invariant every age in ages {
-      not (0 <= age < panel.age) or any save_snapshot(_, shown, _) returned _ { shown.age == age }
+      not (0 <= age < panel.age)
+        or any save_snapshot(_, _, shown, _) returned _ { shown.age == age }
     }
 
-    if ages.has(panel.age) { save_snapshot(folder, panel, kinds) }
+    proof panel_fits_description(description, panel.age)
+    if ages.has(panel.age) { save_snapshot(folder, description, panel, kinds) }
     if ages.all(age => age <= panel.age) { return }
     panel.pass_year(description)
   }

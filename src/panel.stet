@@ -62,6 +62,7 @@ pub fn Panel.new(description: Description) -> Panel {
   claim every years in result.damp_years { years == 0 }
   claim every trail in result.trails { trail.is_blank() }
   claim identical(result.paintwork.applied, description.paints().filter(paint => paint.at_age == 0))
+  claim identical(result.leaks(), description.leaks.filter(leak => leak.at_age == 0))
 
   frame = description.frame
   relief = Relief.new(description)
@@ -151,6 +152,10 @@ pub fn Panel.pass_year(edit self, description: Description) {
   claim if description.climate_at(old @age) == :dry { @is_wet_only_from_leaks(old @age) }
 
   // A leak's trail is blank at the age of its line, and then grows only by its running.
+  claim identical(
+    @leaks(),
+    (old self).leaks() + description.leaks.filter(leak => leak.at_age == @age),
+  )
   claim @has_extended_trails(old self)
   claim every k in (old @trails).size..@trails.size { @trails[k].is_blank() }
 
@@ -186,6 +191,10 @@ pub fn Panel.pass_year(edit self, description: Description) {
 pub fn Panel.leaks(self) -> List<Leak> { @trails.map(trail => trail.leak) }
 
 fn Panel.start_due_leaks(edit self, description: Description) {
+  claim identical(
+    @leaks(),
+    (old self).leaks() + description.leaks.filter(leak => leak.at_age == @age),
+  )
   claim @trails.size >= (old @trails).size
   claim every k in 0..@trails.size {
     if k < (old @trails).size {

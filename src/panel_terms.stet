@@ -1,6 +1,12 @@
 // The terms that the claims about a Panel use.
 part of panel
 
+// Whether it has had just the coats and the leaks that the description gives by its age, in order.
+pub spec fn Panel.has_coats_and_leaks_of(self, description: Description) -> Bool {
+  identical(@paintwork.applied, description.paints_by(@age))
+    and identical(@leaks(), description.leaks_by(@age))
+}
+
 spec fn Panel.is_repainted(self, before: Panel, index: Int) -> Bool {
   top_of(@paintwork.pixels[index]) is some(coat) and coat >= before.paintwork.applied.size
 }

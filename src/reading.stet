@@ -29,8 +29,12 @@ pub fn decode(file: [u8]) -> Text {
 }
 
 pub fn read_description(text: Str) -> Description {
+  claim if succeeds { result.is_in_order() }
+
   var description: Description? = none
   for index, line_text in text.trim_prefix("\u{feff}").lines() {
+    invariant if description is some(so_far) { so_far.is_in_order() }
+
     var line = Line.split(index + 1, line_text)
     if line.is_finished() { continue }
 
@@ -104,6 +108,8 @@ fn side_for(length: F32, pixels_per_mm: F32) -> Side? {
 }
 
 fn read_statement(edit line: Line, edit description: Description) {
+  claim if succeeds and (old description).is_in_order() { description.is_in_order() }
+
   age = description.last_age()
   match line.word("a statement")[..] {
     "paint" => description.jobs.push(:paint(read_paint(edit line, age)))

@@ -7,8 +7,20 @@ import ./picture
 
 pub type Image = picture | mask(Layer)
 
+pub data File { name: Text, image: Image }
+
 // What `--only` chooses by. Each case's name is its word on the command line.
 pub type Kind = picture | steel | rust | coats | stain | grime | water | leaks
+
+// Every file of this age, in the order that they're saved. Saving and each check of the folder all
+// go by this list, which can be had without aging the panel.
+pub fn files_at(description: Description, age: Int) -> List<File> {
+  coats = description.paints_by(age)
+  leaks = description.leaks_by(age)
+  images(coats, leaks).map(image => File { name: image.file_name(age, coats, leaks), image })
+}
+
+pub fn File.is_among(self, kinds: [Kind]) -> Bool { kinds.has(@image.kind()) }
 
 // The images of a panel that has had these coats and leaks, in the order that they're saved.
 pub fn images(coats: [Paint], leaks: [Leak]) -> List<Image> {
@@ -46,11 +58,7 @@ pub fn Image.draw(self, panel: Panel) -> List<u8> {
 // The names of all the files that a run saves, in order.
 pub fn names_saved(description: Description, ages: [Int], kinds: [Kind]) -> List<Text> {
   Set.of(ages).keys().sorted().flat_map(age => {
-    coats = description.paints_by(age)
-    leaks = description.leaks_by(age)
-    images(coats, leaks)
-      .filter(image => kinds.has(image.kind()))
-      .map(image => image.file_name(age, coats, leaks))
+    files_at(description, age).filter(file => file.is_among(kinds)).map(file => file.name)
   })
 }
 
@@ -61,14 +69,20 @@ pub fn left_beside(
   description: Description,
   age: Int,
   kinds: [Kind],
-) -> List<(Text, Image)> {
-  coats = description.paints_by(age)
-  leaks = description.leaks_by(age)
-  all = images(coats, leaks)
-  if not all.any(image => kinds.has(image.kind())) { return [] }
+) -> List<File> {
+  files = files_at(description, age)
+  if not files.any(file => file.is_among(kinds)) { return [] }
 
-  all.filter_map(image => {
-    name = image.file_name(age, coats, leaks)
-    if present.has(name) and not kinds.has(image.kind()) { (name, image) } else { none }
-  })
+  files.filter(file => present.has(file.name) and not file.is_among(kinds))
+}
+
+// Picks the names that look like a coat's or a leak's mask at one of these ages, but that the age
+// doesn't have. Every other layer has the same name in any description.
+pub fn stale_masks(present: [Text], description: Description, ages: [Int]) -> List<Text> {
+  var current = Set<Text>()
+  for age in Set.of(ages) {
+    for file in files_at(description, age) { current.add(file.name) }
+  }
+
+  file_names.coat_and_leak_masks(present, ages).filter(name => not current.has(name))
 }
