@@ -5,7 +5,7 @@ import io
 import system
 import unix { FileInfo }
 import ./description { Description }
-import ./history { panel_at, panel_fits_description }
+import ./history { Ages, History, panel_at, panel_fits_description }
 import ./line { Mistake }
 import ./masks
 import ./panel { Panel }
@@ -106,49 +106,47 @@ fn mismatched_at(folder: Path, files: [File], panel: Panel) -> List<Text> {
   names
 }
 
+// Whether these files, if there are any, have been found to match the panel of their own age.
+spec fn were_matched(files: [File], description: Description, age: Int) -> Bool {
+  files.size == 0 or any mismatched_at(_, compared, shown) returned [] {
+    compared == files and identical(panel_at(description, age), some(shown))
+  }
+}
+
 // Finds the files that would stay beside the new ones, and aren't what this description gives.
 // Nothing may be saved until they've all been compared, so this ages a panel of its own.
 fn mismatched_files(
   folder: Path,
   present: Set<Text>,
   description: Description,
-  ages: [Int],
+  ages: Ages,
   kinds: [Kind],
 ) -> List<Text> {
   // If none is found, every such file was compared with the panel of its own age.
   claim if result.is_empty() {
     every age in ages {
-      age < 0
-        or left_beside(present, description, age, kinds).is_empty()
-        or any mismatched_at(_, files, shown) returned [] {
-          files == left_beside(present, description, age, kinds)
-            and identical(panel_at(description, age), some(shown))
-        }
+      were_matched(left_beside(present, description, age, kinds), description, age)
     }
   }
 
-  compared = ages.filter(age => not left_beside(present, description, age, kinds).is_empty())
-  if compared.is_empty() { return [] }
+  if ages.all(age => left_beside(present, description, age, kinds).is_empty()) { return [] }
 
-  var panel = Panel.new(description), names = List<Text>()
-  loop {
-    invariant panel.age >= 0 and identical(panel_at(description, panel.age), some(panel))
+  var history = History.new(description), names = List<Text>()
+  for k, age in ages {
     invariant if names.is_empty() {
-      every age in compared {
-        not (0 <= age < panel.age) or any mismatched_at(_, files, shown) returned [] {
-          files == left_beside(present, description, age, kinds)
-            and identical(panel_at(description, age), some(shown))
-        }
+      every done in ages[..k] {
+        were_matched(left_beside(present, description, done, kinds), description, done)
       }
     }
 
-    if compared.has(panel.age) {
-      names += mismatched_at(folder, left_beside(present, description, panel.age, kinds), panel)
-    }
+    files = left_beside(present, description, age, kinds)
+    if files.is_empty() { continue }
 
-    if compared.all(age => age <= panel.age) { return names }
-    panel.pass_year(description)
+    history.go_to(age)
+    names += mismatched_at(folder, files, history.panel)
   }
+
+  names
 }
 
 // Whether the name is free, or is a plain file that may be written. A link isn't followed.
@@ -170,7 +168,7 @@ fn blocked_names(folder: Path, names: [Text]) -> List<Text> {
 }
 
 // A file that's left from another description may be the painter's own work, so it's never removed.
-fn check_folder(folder: Path, description: Description, ages: [Int], kinds: [Kind]) {
+fn check_folder(folder: Path, description: Description, ages: Ages, kinds: [Kind]) {
   claim if succeeds { stale_masks(_, description, ages) returned [] }
   claim if succeeds {
     mismatched_files(folder, _, description, ages, kinds) returned []
@@ -231,7 +229,7 @@ fn save_snapshot(folder: Path, description: Description, panel: Panel, kinds: [K
   }
 }
 
-fn save_snapshots(folder: Path, description: Description, ages: [Int], kinds: [Kind]) {
+fn save_snapshots(folder: Path, description: Description, ages: Ages, kinds: [Kind]) {
   proved require description.is_in_order()
 
   // An extra snapshot can't alter the history, since `panel_at` isn't told of any.
@@ -244,22 +242,15 @@ fn save_snapshots(folder: Path, description: Description, ages: [Int], kinds: [K
   claim before save_snapshot(_, _, _, saved_kinds) { saved_kinds == kinds }
   claim if succeeds {
     every age in ages {
-      age < 0 or any save_snapshot(_, _, shown, _) returned _ { shown.age == age }
+      any save_snapshot(_, _, shown, _) returned _ { shown.age == age }
     }
   }
 
-  var panel = Panel.new(description)
-  loop {
-    invariant panel.age >= 0 and identical(panel_at(description, panel.age), some(panel))
-    invariant every age in ages {
-      not (0 <= age < panel.age)
-        or any save_snapshot(_, _, shown, _) returned _ { shown.age == age }
-    }
-
-    proof panel_fits_description(description, panel.age)
-    if ages.has(panel.age) { save_snapshot(folder, description, panel, kinds) }
-    if ages.all(age => age <= panel.age) { return }
-    panel.pass_year(description)
+  var history = History.new(description)
+  for age in ages {
+    history.go_to(age)
+    proof panel_fits_description(description, age)
+    save_snapshot(folder, description, history.panel, kinds)
   }
 }
 
@@ -276,7 +267,7 @@ fn run(options: Options) {
   description = load(options.panel)
   last_age = description.last_age()
   asked = options.ages.flat_map(list => parse_ages(list, last_age))
-  ages: List<Int> = if asked.is_empty() { [last_age] } else { asked }
+  ages = Ages(if asked.is_empty() { [last_age] } else { Set.of(asked).keys().sorted() })
   chosen = options.only.flat_map(list => parse_kinds(list))
   kinds: List<Kind> = if chosen.is_empty() { copy Kind.all[..] } else { chosen }
   check_folder(options.out.path(), description, ages, kinds)

@@ -55,8 +55,8 @@ test "a second --ages adds to the first" with scenarios {
 
 // Age 11 is past the end of the tank's history.
 type Age = Int where 0 <= it <= 11
-type Ages = List<Age> where 1 <= it.size <= 2
-type AgeOptions = List<Ages> where 1 <= it.size <= 3
+type AgeList = List<Age> where 1 <= it.size <= 2
+type AgeOptions = List<AgeList> where 1 <= it.size <= 3
 
 test "every age on the command line is saved, or the run is refused" (options: AgeOptions)
     with scenarios {

@@ -1,6 +1,7 @@
 // The files that show a panel at one age.
 import ./description { Description, Leak, Paint }
 import ./file_names
+import ./history { Ages }
 import ./masks { Layer }
 import ./panel { Panel }
 import ./picture
@@ -56,8 +57,8 @@ pub fn Image.draw(self, panel: Panel) -> List<u8> {
 }
 
 // The names of all the files that a run saves, in order.
-pub fn names_saved(description: Description, ages: [Int], kinds: [Kind]) -> List<Text> {
-  Set.of(ages).keys().sorted().flat_map(age => {
+pub fn names_saved(description: Description, ages: Ages, kinds: [Kind]) -> List<Text> {
+  ages.flat_map(age => {
     files_at(description, age).filter(file => file.is_among(kinds)).map(file => file.name)
   })
 }
@@ -78,9 +79,9 @@ pub fn left_beside(
 
 // Picks the names that look like a coat's or a leak's mask at one of these ages, but that the age
 // doesn't have. Every other layer has the same name in any description.
-pub fn stale_masks(present: [Text], description: Description, ages: [Int]) -> List<Text> {
+pub fn stale_masks(present: [Text], description: Description, ages: Ages) -> List<Text> {
   var current = Set<Text>()
-  for age in Set.of(ages) {
+  for age in ages {
     for file in files_at(description, age) { current.add(file.name) }
   }
 

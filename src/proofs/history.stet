@@ -2,7 +2,7 @@
 part of history
 
 pub proof fn panel_fits_description(description: Description, age: Int) {
-  require description.is_in_order(), age >= 0
+  require description.is_in_order(), 0 <= age <= Int.max_value()
   decreases age
 
   claim if panel_at(description, age) is some(panel) {
@@ -14,7 +14,7 @@ pub proof fn panel_fits_description(description: Description, age: Int) {
 }
 
 proof fn year_adds_to_the_end(description: Description, age: Int) {
-  require description.is_in_order(), age >= 0
+  require description.is_in_order(), 0 <= age <= Int.max_value()
 
   claim if age == 0 {
     description.paints_by(-1).size == 0 and description.leaks_by(-1).size == 0
