@@ -2,37 +2,17 @@
 import cli
 import file_details
 import io
-import system
 import unix { FileInfo }
 import ./description { Description }
 import ./history { Ages, History, panel_at, panel_fits_description }
 import ./line { Mistake }
 import ./masks
+import ./options { Options }
 import ./panel { Panel }
 import ./picture
 import ./reading { decode, read_description }
+import ./refusals { BadFolder, BadInput }
 import ./snapshot { File, Kind, files_at, left_beside, names_saved, stale_masks }
-
-// Ages a painted metal panel, and saves a lit picture and a mask of each layer at each age.
-data Options {
-  panel: cli.File,   // the description of the panel and its history
-  out: cli.File,     // the folder for the pictures
-  ages: List<Text>,  // ages in years, such as 0,10,50 (by default, the end of the history)
-  only: List<Text>,  // save just these: picture,steel,rust,coats,stain,grime,water,leaks
-}
-
-Options is cli.Cli {
-  panel as "PANEL", out as "-o --out FOLDER", ages as "-a --ages AGES", only as "--only KINDS"
-}
-
-type BadInput { message: Text }
-
-// Why a folder is refused.
-type BadFolder {
-  stale: List<Text>,       // masks that their age doesn't have
-  mismatched: List<Text>,  // files that `--only` leaves out, and that show another panel
-  blocked: List<Text>,     // names that would be saved, and can't be replaced
-}
 
 // Nothing is removed, and nothing is written except a snapshot and its folder, so the claims below
 // cover every file.
@@ -62,21 +42,6 @@ fn load(file: cli.File) -> Description {
     place = if line is some(number) { "{file.text()}:{number}" } else { file.text() }
     fail BadInput { message: "{place}: {message}" }
   }
-}
-
-fn parse_ages(list: Str, last_age: Int) -> List<Int> {
-  list.split(',').map(word => {
-    if word.trim().to_int() is some(age) and 0 <= age <= last_age { return age }
-    fail BadInput { message: "--ages: expected an age from 0 to {last_age}, but found '{word}'" }
-  })
-}
-
-fn parse_kinds(list: Str) -> List<Kind> {
-  list.split(',').map(word => {
-    if Kind.from_name(word.trim()) is some(kind) { return kind }
-    names = Kind.all.map(kind => kind.name).join(", ")
-    fail BadInput { message: "--only: expected one of {names}, but found '{word}'" }
-  })
 }
 
 // A file that can't be read can't be shown to match.
@@ -265,44 +230,20 @@ fn run(options: Options) {
   }
 
   description = load(options.panel)
-  last_age = description.last_age()
-  asked = options.ages.flat_map(list => parse_ages(list, last_age))
-  ages = Ages(if asked.is_empty() { [last_age] } else { Set.of(asked).keys().sorted() })
-  chosen = options.only.flat_map(list => parse_kinds(list))
-  kinds: List<Kind> = if chosen.is_empty() { copy Kind.all[..] } else { chosen }
+  ages = options.chosen_ages(description.last_age())
+  kinds = options.chosen_kinds()
   check_folder(options.out.path(), description, ages, kinds)
   io.make_folders(options.out.path())
   save_snapshots(options.out.path(), description, ages, kinds)
-}
-
-fn report_file(folder: cli.File, name: Str, problem: LogLine) {
-  path = system.unquoted_line("{folder.text().trim_suffix("/")}/{name}")
-  Log.line("rust: {path}: {problem}, so move it or choose another folder")
-}
-
-fn report_folder(folder: cli.File, bad: BadFolder) -> u8 {
-  for name in bad.stale {
-    report_file(folder, name, "this run wouldn't replace this mask")
-  }
-
-  for name in bad.mismatched {
-    report_file(folder, name, "--only leaves out this file, and it doesn't match the description")
-  }
-
-  for name in bad.blocked {
-    report_file(folder, name, "this is a link, a folder or a file that can't be replaced")
-  }
-
-  1
 }
 
 fn main() -> u8 {
   options = cli.read<Options>("rust") catch e { return cli.report(e) }
   run(options) catch failure {
     return match failure {
-      BadInput(bad) => io.report(2, "rust: {system.unquoted_line(bad.message)}")
-      BadFolder(bad) => report_folder(options.out, bad)
-      io.Error(e) => io.report(1, "rust: {system.unquoted_line(e.unquoted())}")
+      BadInput(bad) => refusals.report_input(bad)
+      BadFolder(bad) => refusals.report_folder(options.out.text(), bad)
+      io.Error(e) => refusals.report_error(e)
     }
   }
 
