@@ -1,7 +1,10 @@
 // These tests run the real main on a simulated machine.
 import file_details
 import server/scenarios { CommandResult, main_host, read_file_bytes, run_command, write_file }
+import ./masks
+import ./picture
 import ./samples { Sample, Source, aged, levels_of }
+import ./snapshot { Kind }
 
 const tank = """
   panel 30 40 detail 1

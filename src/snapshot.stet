@@ -1,7 +1,6 @@
 // The files that show a panel at one age.
 import ./description { Description, Leak, Paint }
 import ./file_names
-import ./history { Ages }
 import ./masks { Layer }
 import ./panel { Panel }
 import ./picture
@@ -54,36 +53,4 @@ pub fn Image.draw(self, panel: Panel) -> List<u8> {
     :picture => picture.draw(panel)
     :mask(layer) => masks.draw(panel, layer)
   }
-}
-
-// The names of all the files that a run saves, in order.
-pub fn names_saved(description: Description, ages: Ages, kinds: [Kind]) -> List<Text> {
-  ages.flat_map(age => {
-    files_at(description, age).filter(file => file.is_among(kinds)).map(file => file.name)
-  })
-}
-
-// The files that are present at this age, and that saving just these kinds would leave beside the
-// new ones. There are none if the age gets no new file.
-pub fn left_beside(
-  present: Set<Text>,
-  description: Description,
-  age: Int,
-  kinds: [Kind],
-) -> List<File> {
-  files = files_at(description, age)
-  if not files.any(file => file.is_among(kinds)) { return [] }
-
-  files.filter(file => present.has(file.name) and not file.is_among(kinds))
-}
-
-// Picks the names that look like a coat's or a leak's mask at one of these ages, but that the age
-// doesn't have. Every other layer has the same name in any description.
-pub fn stale_masks(present: [Text], description: Description, ages: Ages) -> List<Text> {
-  var current = Set<Text>()
-  for age in ages {
-    for file in files_at(description, age) { current.add(file.name) }
-  }
-
-  file_names.coat_and_leak_masks(present, ages).filter(name => not current.has(name))
 }
