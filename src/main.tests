@@ -15,34 +15,102 @@ const tank = """
   years 4 wet
   """
 
-fn with_tool(scene: fn()) {
-  scenarios.run(main, autostart: false, files: [("tank", tank)], scene)
+const tank_coats: [Str; 3] = ["primer", "green", "cream"]
+
+// Plays a scene on a new machine, which has this description in a.panel.
+fn with_panel(description: Str, scene: fn()) {
+  scenarios.run(main, autostart: false, files: [("a.panel", description)], scene)
+}
+
+fn write_panel(description: [u8]) { write_file("a.panel", description) }
+
+fn run_tool(options: Str = "", folder: Str = "out") -> CommandResult {
+  run_command("a.panel --out {folder} {options}")
+}
+
+fn ages_option(ages: [Int]) -> Text { "--ages {ages.map(age => "{age}").join(",")}" }
+
+// Returns the names that were saved.
+fn save_ages(folder: Str, ages: [Int]) -> List<Text> {
+  outcome = run_tool(ages_option(ages), folder)
+  expect outcome.exit_code == 0
+  outcome.stdout.lines().map(name => "{name}")
+}
+
+// The run has to print these names, and leave just those files in out.
+fn expect_saves(options: Str, names: [Text]) {
+  expect run_tool(options) == printed(names)
+  expect files_in("out").keys().sorted() == names.sorted()
+}
+
+// The run has to end with this refusal, and change no file.
+fn expect_refused(options: Str, refusal: CommandResult) {
+  before = all_files()
+  expect run_tool(options) == refusal
+  expect all_files().keys() == before.keys() and all_files() == before
+}
+
+// The names of one age's files, in order.
+fn listing(age: Int, coats: [Str], leaks: [Str] = []) -> List<Text> {
+  stem = "age-{age.zero_pad(3)}"
+  var names: List<Text> = ["{stem}.ppm", "{stem}-steel.ppm", "{stem}-rust.ppm"]
+  for index, coat in coats { names.push("{stem}-coat-{index + 1}-{coat}.ppm") }
+  for layer in ["stain", "grime", "water"] { names.push("{stem}-{layer}.ppm") }
+  for index, leak in leaks { names.push("{stem}-leak-{index + 1}-{leak}.ppm") }
+  names
+}
+
+fn printed(names: [Text]) -> CommandResult {
+  CommandResult { stdout: names.map(name => "{name}\n").join("") }
+}
+
+fn input_refusal(message: Str) -> CommandResult {
+  CommandResult { exit_code: 2, stderr: "rust: {message}\n" }
+}
+
+fn folder_refusal(
+  stale: [Text] = [],
+  mismatched: [Text] = [],
+  blocked: [Text] = [],
+) -> CommandResult {
+  stderr = complaints(stale, "this run wouldn't replace this mask")
+    + complaints(mismatched, "--only leaves out this file, and it doesn't match the description")
+    + complaints(blocked, "this is a link, a folder or a file that can't be replaced")
+  CommandResult { exit_code: 1, stderr }
+}
+
+fn complaints(names: [Text], problem: Str) -> Text {
+  names.map(name => "rust: out/{name}: {problem}, so move it or choose another folder\n").join("")
 }
 
 fn saved(path: Str) -> List<u8> { read_file_bytes(path) else panic("{path} wasn't saved") }
 
-fn refusal(message: Str) -> CommandResult {
-  CommandResult { exit_code: 2, stderr: "rust: {message}\n" }
+// The levels of a mask in out, such as "003-rust".
+fn mask_in(name: Str) -> List<Int> { levels_of(saved("out/age-{name}.ppm")) }
+
+fn is_black(name: Str) -> Bool { mask_in(name).all(level => level == 0) }
+
+// Every file on the machine, by its path.
+fn all_files() -> Map<Text, List<u8>> {
+  var files = Map<Text, List<u8>>()
+  main_host().edit_disk(disk => { files = disk.files })
+  files
 }
 
-// What the tool prints as it saves one age.
-fn listing(age: Str, coats: [Str], leaks: [Str] = []) -> Text {
-  var names = "age-{age}.ppm\nage-{age}-steel.ppm\nage-{age}-rust.ppm\n"
-  for index, coat in coats { names.add("age-{age}-coat-{index + 1}-{coat}.ppm\n") }
-  names.add("age-{age}-stain.ppm\nage-{age}-grime.ppm\nage-{age}-water.ppm\n")
-  for index, leak in leaks { names.add("age-{age}-leak-{index + 1}-{leak}.ppm\n") }
-  names
-}
+// The files in a folder, by their names.
+fn files_in(folder: Str) -> Map<Text, List<u8>> {
+  var files = Map<Text, List<u8>>()
+  for path, contents in all_files() {
+    if path.strip_prefix("{folder}/") is some(name) { files[name] = contents }
+  }
 
-const all_coats: [Str; 3] = ["primer", "green", "cream"]
+  files
+}
 
 test "each age is saved once, in order, with a mask for each coat so far" with scenarios {
-  with_tool(() => {
-    expect run_command("tank -o out --ages 10,0,6,0") == CommandResult {
-      stdout: listing("000", all_coats[..2])
-        + listing("006", all_coats)
-        + listing("010", all_coats),
-    }
+  with_panel(tank, () => {
+    expect run_tool("--ages 10,0,6,0")
+      == printed(listing(0, tank_coats[..2]) + listing(6, tank_coats) + listing(10, tank_coats))
 
     expect saved("out/age-006.ppm").size == "P6\n30 40\n255\n".size + 30 * 40 * 3
     expect saved("out/age-000.ppm") != saved("out/age-006.ppm")
@@ -50,9 +118,9 @@ test "each age is saved once, in order, with a mask for each coat so far" with s
 }
 
 test "a second --ages adds to the first" with scenarios {
-  with_tool(() => {
-    expect run_command("tank -o out -a 6 -a 10")
-      == CommandResult { stdout: listing("006", all_coats) + listing("010", all_coats) }
+  with_panel(tank, () => {
+    expect run_command("a.panel -o out -a 6 -a 10")
+      == printed(listing(6, tank_coats) + listing(10, tank_coats))
   })
 }
 
@@ -63,41 +131,29 @@ type AgeOptions = List<AgeList> where 1 <= it.size <= 3
 
 test "every age on the command line is saved, or the run is refused" (options: AgeOptions)
     with scenarios {
-  words = options.map(ages => "--ages {ages.map(age => "{age}").join(",")}")
+  words = options.map(ages => ages_option(ages))
   asked = Set.of(options.flat_map(ages => copy ages)).keys().sorted()
-  listings = asked.map(age => listing(age.zero_pad(3), all_coats[..if age < 6 { 2 } else { 3 }]))
+  names = asked.flat_map(age => listing(age, tank_coats[..if age < 6 { 2 } else { 3 }]))
   expected = if asked.has(11) {
-    refusal("--ages: expected an age from 0 to 10, but found '11'")
+    input_refusal("--ages: expected an age from 0 to 10, but found '11'")
   } else {
-    CommandResult { stdout: listings.join("") }
+    printed(names)
   }
 
-  with_tool(() => {
-    expect run_command("tank -o out {words.join(" ")}") == expected
-  })
+  with_panel(tank, () => { expect run_tool(words.join(" ")) == expected })
 }
 
 test "the end of the history is the default age" with scenarios {
-  with_tool(() => {
-    expect run_command("tank -o out") == CommandResult { stdout: listing("010", all_coats) }
-  })
+  with_panel(tank, () => { expect run_tool() == printed(listing(10, tank_coats)) })
 }
 
 test "an extra snapshot changes no other picture or mask" with scenarios {
-  with_tool(() => {
-    names = run_command("tank -o alone --ages 9").stdout.lines().map(name => "{name}")
-    expect run_command("tank -o among --ages 9,{each("0", "5,6", "10", "1,2,3,4,7,8")}").exit_code
-      == 0
+  with_panel(tank, () => {
+    names = save_ages("alone", [9])
+    expect run_tool("--ages 9,{each("0", "5,6", "10", "1,2,3,4,7,8")}", "among").exit_code == 0
     expect names.size == 9
     for name in names { expect saved("alone/{name}") == saved("among/{name}") }
   })
-}
-
-// Runs the command on the file "sample", and returns the names that it saved.
-fn save_ages(folder: Str, ages: [Int]) -> List<Text> {
-  outcome = run_command("sample -o {folder} --ages {ages.map(age => "{age}").join(",")}")
-  expect outcome.exit_code == 0
-  outcome.stdout.lines().map(name => "{name}")
 }
 
 type Picks = List<u8> where it.size <= 3
@@ -106,8 +162,7 @@ test "extra snapshots change nothing, for any panel" (sample: Sample, pick: u8, 
     with scenarios {
   age_count = read_description(sample.text()).last_age() + 1
   age = age_count - 1 - Int(pick) % age_count
-  with_tool(() => {
-    write_file("sample", sample.text())
+  with_panel(sample.text(), () => {
     names = save_ages("alone", [age])
     among = save_ages("among", extras.map(extra => Int(extra) % age_count) + [age, 1])
     expect names.size >= 7 and among.filter(name => name.contains(age.zero_pad(3))) == names
@@ -144,88 +199,62 @@ test "each file has its own layer, as if the history had ended at that age" with
 
   // No two are alike, so a mix-up would show.
   expect Set.of(files.map(file => file.1)).size == files.size
-  with_tool(() => {
-    write_file("sample", "{fitted}\nyears 2 mild\npaint black #000000")
+  with_panel("{fitted}\nyears 2 mild\npaint black #000000", () => {
     _ = save_ages("out", [0, 4, 8, 9, 11])
     for (suffix, contents) in files { expect saved("out/age-009{suffix}.ppm") == contents }
   })
 }
 
 test "files of the same names are replaced, and others are left alone" with scenarios {
-  with_tool(() => {
-    expect run_command("tank -o out --ages 0,1").exit_code == 0
+  with_panel(tank, () => {
+    expect run_tool("--ages 0,1").exit_code == 0
     (first, second) = (saved("out/age-000.ppm"), saved("out/age-001.ppm"))
     write_file("out/age-000.ppm", "stale")
     write_file("out/notes.txt", "mine")
-    expect run_command("tank -o out --ages 0").exit_code == 0
+    expect run_tool("--ages 0").exit_code == 0
     expect saved("out/age-000.ppm") == first and saved("out/age-001.ppm") == second
     expect saved("out/notes.txt") == "mine".bytes
   })
 }
 
-// Every file on the machine, by its path.
-fn all_files() -> Map<Text, List<u8>> {
-  var files = Map<Text, List<u8>>()
-  main_host().edit_disk(disk => { files = disk.files })
-  files
-}
-
-// What the tool says of a folder that has these masks, and wouldn't replace them.
-fn stale_refusal(names: [Text]) -> CommandResult {
-  advice = "this run wouldn't replace this mask, so move it or choose another folder"
-  CommandResult { exit_code: 1, stderr: names.map(name => "rust: out/{name}: {advice}\n").join("") }
-}
-
 test "a folder with masks of coats that are gone is refused, for just their age" with scenarios {
-  with_tool(() => {
-    write_file("blue", "panel 40 30\npaint blue #6f9ba3\nyears 10 wet\n")
+  with_panel("panel 40 30\npaint blue #6f9ba3\nyears 10 wet\n", () => {
     write_file("out/age-010-coat-1-red.ppm", "old")
     write_file("out/age-010-coat-2-green.ppm", "old")
     write_file("out/age-005-coat-1-blue.ppm", "old")
     write_file("out/age-005-sketch.ppm", "mine")
-    before = all_files()
-    expect run_command("blue --out out --ages 0,10")
-      == stale_refusal(["age-010-coat-1-red.ppm", "age-010-coat-2-green.ppm"])
-    expect all_files() == before
+    stale: List<Text> = ["age-010-coat-1-red.ppm", "age-010-coat-2-green.ppm"]
+    expect_refused("--ages 0,10", folder_refusal(stale))
 
-    expect run_command("blue --out out --ages 5")
-      == CommandResult { stdout: listing("005", ["blue"]) }
+    expect run_tool("--ages 5") == printed(listing(5, ["blue"]))
     expect saved("out/age-005-coat-1-blue.ppm") != "old".bytes
     expect saved("out/age-005-sketch.ppm") == "mine".bytes
     expect saved("out/age-010-coat-1-red.ppm") == "old".bytes
   })
 }
 
+const typo = "panel 9 9\nyear 3 wet\n"
+
 test "mistakes in the description or the ages come before stale masks" with scenarios {
-  with_tool(() => {
+  with_panel(typo, () => {
     write_file("out/age-000-coat-1-red.ppm", "old")
-    write_file("typo", "panel 9 9\nyear 3 wet\n")
-    expect run_command("typo -o out") == refusal("typo:2: there's no statement called 'year'")
-    expect run_command("tank -o out --ages 0,11")
-      == refusal("--ages: expected an age from 0 to 10, but found '11'")
-    expect run_command("tank -o out/ --ages 0") == stale_refusal(["age-000-coat-1-red.ppm"])
+    expect run_tool() == input_refusal("a.panel:2: there's no statement called 'year'")
+    write_panel(tank)
+    expect run_tool("--ages 0,11")
+      == input_refusal("--ages: expected an age from 0 to 10, but found '11'")
+    expect run_tool("--ages 0", "out/") == folder_refusal(stale: ["age-000-coat-1-red.ppm"])
   })
 }
 
 test "a folder that can't be listed isn't taken to be empty" with scenarios {
-  with_tool(() => {
+  with_panel(tank, () => {
     write_file("out/age-000-coat-1-red.ppm", "old")
     before = all_files()
     main_host().edit_disk(disk => { disk.denied = ["out"] })
-    expect run_command("tank -o out --ages 0")
+    expect run_tool("--ages 0")
       == CommandResult { exit_code: 1, stderr: "rust: out: access is denied\n" }
     expect all_files() == before
   })
-}
-
-// The files in a folder, by their names.
-fn files_in(folder: Str) -> Map<Text, List<u8>> {
-  var files = Map<Text, List<u8>>()
-  for path, contents in all_files() {
-    if path.strip_prefix("{folder}/") is some(name) { files[name] = contents }
-  }
-
-  files
 }
 
 // One name starts with the other, so that a careless match would show. A leak's N is its line.
@@ -240,34 +269,33 @@ type Steps = List<Step> where it.size <= 4
 type EarlyAge = Int where 0 <= it <= 2
 type EarlyAges = List<EarlyAge> where 1 <= it.size <= 3
 
-fn write_sample(steps: Steps) {
+fn panel_of(steps: Steps) -> Text {
   lines = List.filled_by(steps.size, number => steps[number].line.replace("N", "{number}"))
-  write_file("sample", "panel 6 6\n{lines.join("\n")}\nyears 2 wet")
+  "panel 6 6\n{lines.join("\n")}\nyears 2 wet"
 }
 
 test "after any two runs, an age has just its own files, or the second wrote nothing" (
   first: (Steps, EarlyAges),
   second: (Steps, EarlyAges),
 ) with scenarios {
-  with_tool(() => {
-    write_sample(first.0)
+  with_panel(panel_of(first.0), () => {
     _ = save_ages("out", first.1)
     before = files_in("out")
 
     // An empty folder shows what the second run's ages should have.
-    write_sample(second.0)
+    write_panel(panel_of(second.0))
     names = save_ages("empty", second.1)
     strays = before.keys().filter(name => {
       second.1.any(age => name.starts_with("age-00{age}")) and not names.has(name)
     })
 
-    outcome = run_command("sample -o out --ages {second.1.map(age => "{age}").join(",")}")
+    outcome = run_tool(ages_option(second.1))
     var expected = copy before
     if strays.is_empty() {
-      expect outcome == CommandResult { stdout: names.map(name => "{name}\n").join("") }
+      expect outcome == printed(names)
       for name in names { expected[name] = saved("empty/{name}") }
     } else {
-      expect outcome == stale_refusal(strays.sorted())
+      expect outcome == folder_refusal(stale: strays.sorted())
     }
 
     expect before.size >= 6 and files_in("out") == expected
@@ -275,31 +303,32 @@ test "after any two runs, an age has just its own files, or the second wrote not
 }
 
 test "bad input is explained, and nothing is written" with scenarios {
-  with_tool(() => {
-    write_file("typo", "panel 9 9\nyear 3 wet\n")
+  with_panel(tank, () => {
+    // These have names of their own, which the messages have to give.
+    write_file("typo", typo)
     write_file("empty", "")
-    expect run_command("typo -o out") == refusal("typo:2: there's no statement called 'year'")
-    expect run_command("empty -o out") == refusal("empty: there's no 'panel WIDTH HEIGHT' line")
-    expect run_command("lost -o out") == refusal("lost: no such file or folder")
-    expect run_command("tank -o out --ages 0,11")
-      == refusal("--ages: expected an age from 0 to 10, but found '11'")
-    expect run_command("tank -o out --ages 0,,1")
-      == refusal("--ages: expected an age from 0 to 10, but found ''")
+    expect run_command("typo -o out") == input_refusal("typo:2: there's no statement called 'year'")
+    expect run_command("empty -o out")
+      == input_refusal("empty: there's no 'panel WIDTH HEIGHT' line")
+    expect run_command("lost -o out") == input_refusal("lost: no such file or folder")
+    expect run_tool("--ages 0,11")
+      == input_refusal("--ages: expected an age from 0 to 10, but found '11'")
+    expect run_tool("--ages 0,,1")
+      == input_refusal("--ages: expected an age from 0 to 10, but found ''")
     expect read_file_bytes("out/age-000.ppm") is none
   })
 }
 
 test "a letter in another encoding is pointed out by its line" with scenarios {
-  with_tool(() => {
-    write_file("latin", concat(["panel 9 9\n\nplate 4 4 8 8 CAF", [0xc9], "\nyears 1 wet"]))
-    expect run_command("latin -o out") == refusal("latin:3: it isn't UTF-8 text")
+  with_panel("", () => {
+    write_panel(concat(["panel 9 9\n\nplate 4 4 8 8 CAF", [0xc9], "\nyears 1 wet"]))
+    expect run_tool() == input_refusal("a.panel:3: it isn't UTF-8 text")
   })
 }
 
 test "a comment ends at a lone CR, and doesn't hide the history" with scenarios {
-  with_tool(() => {
-    write_file("old-mac", "panel 40 30 # small\rpaint grey #888888\ryears 1 wet\r")
-    expect run_command("old-mac -o out") == CommandResult { stdout: listing("001", ["grey"]) }
+  with_panel("panel 40 30 # small\rpaint grey #888888\ryears 1 wet\r", () => {
+    expect run_tool() == printed(listing(1, ["grey"]))
 
     lines = [
       "panel 40 30 # small",
@@ -307,58 +336,47 @@ test "a comment ends at a lone CR, and doesn't hide the history" with scenarios 
       "paint red #b8502c on letters",
       "years 1 wet\r",
     ]
-    write_file("mixed", lines.join("\r"))
-    expect run_command("mixed -o out")
-      == refusal("mixed:4: the description has no letters to paint")
+    write_panel(lines.join("\r"))
+    expect run_tool() == input_refusal("a.panel:4: the description has no letters to paint")
   })
 }
 
 test "a coat's name that's too long for a file is refused before anything is written"
     with scenarios {
-  with_tool(() => {
-    write_file("long", "panel 9 9\npaint {"a".repeat(each(201, 300))} #ffffff")
-    expect run_command("long -o out")
-      == refusal("long:2: a coat's name can have at most 200 characters")
+  with_panel("panel 9 9\npaint {"a".repeat(each(201, 300))} #ffffff", () => {
+    expect run_tool() == input_refusal("a.panel:2: a coat's name can have at most 200 characters")
     expect read_file_bytes("out/age-000.ppm") is none
   })
 }
 
 test "a folder that can't be made ends the run with 1" with scenarios {
-  with_tool(() => { expect run_command("tank -o tank").exit_code == 1 })
+  with_panel(tank, () => { expect run_tool(folder: "a.panel").exit_code == 1 })
 }
 
 test "a full disk ends the run with 1, and leaves the old picture whole" with scenarios {
-  with_tool(() => {
-    expect run_command("tank -o out --ages 0").exit_code == 0
+  with_panel(tank, () => {
+    expect run_tool("--ages 0").exit_code == 0
     before = saved("out/age-000.ppm")
-    write_file("tank", "panel 60 60\npaint primer #000000\npaint green #000000")
+    write_panel("panel 60 60\npaint primer #000000\npaint green #000000")
     main_host().edit_disk(disk => { disk.free_bytes = 100 })
-    outcome = run_command("tank -o out")
+    outcome = run_tool()
     expect outcome.exit_code == 1 and outcome.stdout == ""
     expect outcome.stderr.starts_with("rust: out/age-000.ppm: ")
     expect saved("out/age-000.ppm") == before
   })
 }
 
-fn mask_in(name: Str) -> List<Int> { levels_of(saved("out/age-{name}.ppm")) }
-
-fn is_black(name: Str) -> Bool { mask_in(name).all(level => level == 0) }
-
 test "a coat that's scraped away still has its mask, and the rust stays" with scenarios {
-  with_tool(() => {
-    write_file(
-      "a.panel",
-      """
-        panel 60 60 detail 1
-        bolt 30 30 16
-        years 3 wet
-        paint red #b8502c
-        scrape
-        paint blue #6f9ba3 on bolts
-        """,
-    )
-    expect run_command("a.panel --out out")
-      == CommandResult { stdout: listing("003", ["red", "blue"]) }
+  description = """
+    panel 60 60 detail 1
+    bolt 30 30 16
+    years 3 wet
+    paint red #b8502c
+    scrape
+    paint blue #6f9ba3 on bolts
+    """
+  with_panel(description, () => {
+    expect run_tool() == printed(listing(3, ["red", "blue"]))
     expect is_black("003-coat-1-red") and is_black("003-stain") and is_black("003-grime")
     expect mask_in("003-rust").all(level => level > 0)
     blue = mask_in("003-coat-2-blue")
@@ -367,49 +385,37 @@ test "a coat that's scraped away still has its mask, and the rust stays" with sc
 }
 
 test "a scrape of a part that isn't listed is refused" with scenarios {
-  with_tool(() => {
-    write_file(
-      "a.panel",
-      """
-        panel 40 30
-        rivet 20 15 8
-        paint grey #888888
-        scrape on bolts
-        scrape on flanges
-        years 1 wet
-        """,
-    )
-    expect run_command("a.panel --out out")
-      == refusal("a.panel:5: the description has no flanges to scrape")
+  description = """
+    panel 40 30
+    rivet 20 15 8
+    paint grey #888888
+    scrape on bolts
+    scrape on flanges
+    years 1 wet
+    """
+  with_panel(description, () => {
+    expect run_tool() == input_refusal("a.panel:5: the description has no flanges to scrape")
   })
 }
 
 test "a leak that's off the panel is refused, but not one on its edge" with scenarios {
-  with_tool(() => {
-    write_file(
-      "a.panel",
-      "panel 40 30\nleak edge 40 30 4 drip\nleak beyond 20 30.5 4 drip\nyears 1 dry\n",
-    )
-    expect run_command("a.panel --out out")
-      == refusal("a.panel:3: expected a y from 0 to 30, but found '30.5'")
+  description = "panel 40 30\nleak edge 40 30 4 drip\nleak beyond 20 30.5 4 drip\nyears 1 dry\n"
+  with_panel(description, () => {
+    expect run_tool() == input_refusal("a.panel:3: expected a y from 0 to 30, but found '30.5'")
   })
 }
 
 test "an indoor leak draws a stain down from a scraped patch" with scenarios {
-  with_tool(() => {
-    write_file(
-      "a.panel",
-      """
-        panel 80 300 detail 1
-        paint white #ffffff
-        scrape on patch 40 40 24 24
-        leak gland 40 35 10 drip
-        years 5 dry
-        """,
-    )
-    expect run_command("a.panel --out out --ages 0,5") == CommandResult {
-      stdout: listing("000", ["white"], ["gland"]) + listing("005", ["white"], ["gland"]),
-    }
+  description = """
+    panel 80 300 detail 1
+    paint white #ffffff
+    scrape on patch 40 40 24 24
+    leak gland 40 35 10 drip
+    years 5 dry
+    """
+  with_panel(description, () => {
+    expect run_tool("--ages 0,5")
+      == printed(listing(0, ["white"], ["gland"]) + listing(5, ["white"], ["gland"]))
 
     expect is_black("000-leak-1-gland")
     expect Set.of(mask_in("005-leak-1-gland")) == Set.of([0, 255])
@@ -424,12 +430,9 @@ test "an indoor leak draws a stain down from a scraped patch" with scenarios {
 }
 
 test "a folder with the mask of a leak that's gone is refused" with scenarios {
-  with_tool(() => {
-    write_file("a.panel", "panel 40 30\n{each("leak pipe 20 5 4 weep", "")}\nyears 2 dry\n")
+  with_panel("panel 40 30\n{each("leak pipe 20 5 4 weep", "")}\nyears 2 dry\n", () => {
     write_file("out/age-002-leak-1-gland.ppm", "old")
-    before = all_files()
-    expect run_command("a.panel --out out") == stale_refusal(["age-002-leak-1-gland.ppm"])
-    expect all_files() == before
+    expect_refused("", folder_refusal(stale: ["age-002-leak-1-gland.ppm"]))
   })
 }
 
@@ -439,10 +442,9 @@ test "until its first year has passed, a leak adds just a black mask" (
 ) with scenarios {
   age = read_description(sample.text()).last_age()
   jobs = "paint grey #888888\nscrape on patch 16 14 20 20\nyears 1 wet"
-  with_tool(() => {
-    write_file("sample", sample.text() + jobs)
+  with_panel(sample.text() + jobs, () => {
     names = save_ages("plain", [age - 1, age])
-    write_file("sample", "{sample.text()}{source.line("new")}\n{jobs}")
+    write_panel("{sample.text()}{source.line("new")}\n{jobs}")
     leaking = save_ages("leaking", [age - 1, age])
     expect leaking.size == names.size + 1 and leaking[..names.size] == names
     expect levels_of(saved("leaking/{leaking[names.size]}")).all(level => level == 0)
@@ -451,27 +453,24 @@ test "until its first year has passed, a leak adds just a black mask" (
 }
 
 test "under a shelter, one leak is stopped and another begins" with scenarios {
-  with_tool(() => {
-    write_file(
-      "a.panel",
-      """
-        panel 120 160 detail 1
-        shelter 60 80 200 240
-        paint grey #9aa39f
-        years 1 wet
-        leak left 30 0 6 weep
-        years 1 wet
-        stop left
-        leak corner 120 20 30 pour
-        years 2 stormy
-        """,
+  description = """
+    panel 120 160 detail 1
+    shelter 60 80 200 240
+    paint grey #9aa39f
+    years 1 wet
+    leak left 30 0 6 weep
+    years 1 wet
+    stop left
+    leak corner 120 20 30 pour
+    years 2 stormy
+    """
+  with_panel(description, () => {
+    expect run_tool("--ages 0,1,2,4") == printed(
+      listing(0, ["grey"])
+        + listing(1, ["grey"], ["left"])
+        + listing(2, ["grey"], ["left", "corner"])
+        + listing(4, ["grey"], ["left", "corner"])
     )
-    expect run_command("a.panel --out out --ages 0,1,2,4") == CommandResult {
-      stdout: listing("000", ["grey"])
-        + listing("001", ["grey"], ["left"])
-        + listing("002", ["grey"], ["left", "corner"])
-        + listing("004", ["grey"], ["left", "corner"]),
-    }
 
     (water, corner) = (mask_in("004-water"), mask_in("004-leak-2-corner"))
     for at, level in water { expect level == 0 or corner[at] == 255 }
@@ -482,13 +481,10 @@ test "under a shelter, one leak is stopped and another begins" with scenarios {
 
 test "a stopped leak can't be stopped again, or lend its name to another" with scenarios {
   stopped = "panel 40 30\nleak pipe 20 5 4 weep\nyears 2 dry\nstop pipe\n"
-  with_tool(() => {
-    write_file("a.panel", "{stopped}years 1 dry\nstop pipe\n")
-    expect run_command("a.panel --out out")
-      == refusal("a.panel:6: no leak called 'pipe' is running")
-    write_file("a.panel", "{stopped}leak pipe 10 5 4 drip\n")
-    expect run_command("a.panel --out out")
-      == refusal("a.panel:5: there's already a leak called 'pipe'")
+  with_panel("{stopped}years 1 dry\nstop pipe\n", () => {
+    expect run_tool() == input_refusal("a.panel:6: no leak called 'pipe' is running")
+    write_panel("{stopped}leak pipe 10 5 4 drip\n")
+    expect run_tool() == input_refusal("a.panel:5: there's already a leak called 'pipe'")
   })
 }
 
@@ -505,20 +501,10 @@ const two_leaks = """
   years 1 dry
   """
 
-fn printed(names: [Text]) -> CommandResult {
-  CommandResult { stdout: names.map(name => "{name}\n").join("") }
-}
-
-// Runs the command on a.panel. It has to print these names, and leave just those files in out.
-fn expect_saves(options: Str, names: [Text]) {
-  expect run_command("a.panel --out out {options}") == printed(names)
-  expect files_in("out").keys().sorted() == names.sorted()
-}
-
 test "--only picture saves just the pictures, and replaces another panel's" with scenarios {
-  with_tool(() => {
+  with_panel(bolted, () => {
     for description in [bolted, bolted.replace("red #b8502c", "blue #6f9ba3")] {
-      write_file("a.panel", description)
+      write_panel(description)
       expect_saves("--ages 0,3 --only picture", ["age-000.ppm", "age-003.ppm"])
       expect saved("out/age-000.ppm") == picture.draw(aged(description.replace("years 3 wet", "")))
       expect saved("out/age-003.ppm") == picture.draw(aged(description))
@@ -527,8 +513,7 @@ test "--only picture saves just the pictures, and replaces another panel's" with
 }
 
 test "kinds are saved in the usual order, at the ages that have them" with scenarios {
-  with_tool(() => {
-    write_file("a.panel", two_leaks)
+  with_panel(two_leaks, () => {
     expect_saves("--ages 4,0,2 --only 'leaks, rust,picture'", [
       "age-000.ppm",
       "age-000-rust.ppm",
@@ -544,8 +529,7 @@ test "kinds are saved in the usual order, at the ages that have them" with scena
 }
 
 test "a second --only adds to the first, and a kind counts once" with scenarios {
-  with_tool(() => {
-    write_file("a.panel", two_leaks)
+  with_panel(two_leaks, () => {
     expect_saves("--ages 1,2 --only stain,coats --only coats", [
       "age-001-coat-1-lead.ppm",
       "age-001-stain.ppm",
@@ -557,53 +541,48 @@ test "a second --only adds to the first, and a kind counts once" with scenarios 
 }
 
 test "the eight kinds are all of the files" with scenarios {
-  with_tool(() => {
-    write_file("a.panel", two_leaks)
-    names = listing("004", ["lead", "grey"], ["gland", "stud"]).lines().map(name => "{name}")
+  with_panel(two_leaks, () => {
+    names = listing(4, ["lead", "grey"], ["gland", "stud"])
     expect_saves("--only water,steel,leaks,grime,coats,picture,stain,rust", names)
   })
 }
 
 test "a run with nothing to save is no mistake" with scenarios {
-  with_tool(() => {
-    write_file("a.panel", bolted)
-    expect_saves("--only leaks", [])
-  })
+  with_panel(bolted, () => { expect_saves("--only leaks", []) })
 }
 
 fn kind_refusal(word: Str) -> CommandResult {
   kinds = "picture, steel, rust, coats, stain, grime, water, leaks"
-  refusal("--only: expected one of {kinds}, but found '{word}'")
+  input_refusal("--only: expected one of {kinds}, but found '{word}'")
 }
 
 test "an unknown or empty kind is refused, and nothing is written" with scenarios {
-  with_tool(() => {
-    write_file("a.panel", bolted)
+  with_panel(bolted, () => {
     before = all_files()
-    expect run_command("a.panel --out out --only picture,Rust") == kind_refusal("Rust")
-    expect run_command("a.panel --out out --only rust,") == kind_refusal("")
-    expect run_command("a.panel --out out --only ''") == kind_refusal("")
-    expect run_command("a.panel --out out --only rust --only coat") == kind_refusal("coat")
-    expect run_command("a.panel --out out --only 'rust stain'") == kind_refusal("rust stain")
+    expect run_tool("--only picture,Rust") == kind_refusal("Rust")
+    expect run_tool("--only rust,") == kind_refusal("")
+    expect run_tool("--only ''") == kind_refusal("")
+    expect run_tool("--only rust --only coat") == kind_refusal("coat")
+    expect run_tool("--only 'rust stain'") == kind_refusal("rust stain")
     expect all_files() == before
   })
 }
 
 test "a mistake in --only comes after the description and the ages, and before stale masks"
     with scenarios {
-  with_tool(() => {
+  with_panel(typo, () => {
     write_file("out/age-000-coat-1-red.ppm", "old")
-    write_file("typo", "panel 9 9\nyear 3 wet\n")
-    expect run_command("--only all typo -o out")
-      == refusal("typo:2: there's no statement called 'year'")
-    expect run_command("tank -o out --only all --ages 11")
-      == refusal("--ages: expected an age from 0 to 10, but found '11'")
-    expect run_command("tank -o out --only all --ages 0") == kind_refusal("all")
+    expect run_command("--only all a.panel -o out")
+      == input_refusal("a.panel:2: there's no statement called 'year'")
+    write_panel(tank)
+    expect run_tool("--only all --ages 11")
+      == input_refusal("--ages: expected an age from 0 to 10, but found '11'")
+    expect run_tool("--only all --ages 0") == kind_refusal("all")
   })
 }
 
 test "the help shows --only, with every kind" with scenarios {
-  with_tool(() => {
+  with_panel(tank, () => {
     help = run_command("--help").stdout
     line = help.lines().first_where(line => line.contains("--only KINDS")) else panic("no --only")
     for kind in Kind.all { expect line.contains(kind.name) }
@@ -635,9 +614,7 @@ test "--only saves just its kinds, with the bytes that they have without it" (
   words: Words,
 ) with scenarios {
   last_age = read_description(sample.text()).last_age()
-  with_tool(() => {
-    write_file("sample", sample.text())
-    write_file("a.panel", sample.text())
+  with_panel(sample.text(), () => {
     names = save_ages("all", [1, last_age]).filter(name => is_chosen(name, words))
     expect_saves("--ages 1,{last_age} {only(words)}", names)
     for name in names { expect saved("out/{name}") == saved("all/{name}") }
@@ -646,72 +623,56 @@ test "--only saves just its kinds, with the bytes that they have without it" (
 
 test "a coat or a leak that's named after a kind isn't of that kind" with scenarios {
   word = each(Word.all)
-  with_tool(() => {
-    write_file("a.panel", "panel 6 6\npaint rust #b8502c\nleak water 3 3 2 weep")
-    names = listing("000", ["rust"], ["water"]).lines().map(name => "{name}")
+  with_panel("panel 6 6\npaint rust #b8502c\nleak water 3 3 2 weep", () => {
+    names = listing(0, ["rust"], ["water"])
     chosen = names.filter(name => is_chosen(name, [word]))
     expect chosen.size == 1
     expect_saves(only([word]), chosen)
   })
 }
 
-// What the tool says of a folder with these files, if they're left out and show another panel.
-fn mismatch_refusal(names: [Text]) -> CommandResult {
-  problem = "--only leaves out this file, and it doesn't match the description"
-  lines = names.map(name => "rust: out/{name}: {problem}, so move it or choose another folder\n")
-  CommandResult { exit_code: 1, stderr: lines.join("") }
-}
-
 test "masks can be added to the same panel's pictures, and pictures to its masks" with scenarios {
-  with_tool(() => {
-    expect run_command("tank -o out --ages 0,5,10 --only picture").exit_code == 0
-    expect run_command("tank -o out --ages 5 --only coats")
+  with_panel(tank, () => {
+    expect run_tool("--ages 0,5,10 --only picture").exit_code == 0
+    expect run_tool("--ages 5 --only coats")
       == printed(["age-005-coat-1-primer.ppm", "age-005-coat-2-green.ppm"])
-    expect run_command("tank -o out --ages 0,5,10").exit_code == 0
+    expect run_tool("--ages 0,5,10").exit_code == 0
     before = all_files()
-    expect run_command("tank -o out --ages 10,5 --only picture")
-      == printed(["age-005.ppm", "age-010.ppm"])
+    expect run_tool("--ages 10,5 --only picture") == printed(["age-005.ppm", "age-010.ppm"])
     expect all_files() == before
   })
 }
 
 test "a mask isn't saved beside another panel's picture" with scenarios {
-  with_tool(() => {
-    write_file("a.panel", bolted)
+  with_panel(bolted, () => {
     expect_saves("--only picture", ["age-003.ppm"])
-    write_file("a.panel", bolted.replace("bolt 30", "bolt 20"))
-    before = all_files()
-    expect run_command("a.panel --out out --ages 0,3 --only rust")
-      == mismatch_refusal(["age-003.ppm"])
-    expect all_files() == before
+    write_panel(bolted.replace("bolt 30", "bolt 20"))
+    expect_refused("--ages 0,3 --only rust", folder_refusal(mismatched: ["age-003.ppm"]))
 
     // Other ages don't matter, and nor does one that gets no file.
-    expect run_command("a.panel --out out --ages 0 --only rust") == printed(["age-000-rust.ppm"])
-    expect run_command("a.panel --out out --only leaks") == printed([])
-    expect run_command("a.panel --out out --only rust,picture")
-      == printed(["age-003.ppm", "age-003-rust.ppm"])
+    expect run_tool("--ages 0 --only rust") == printed(["age-000-rust.ppm"])
+    expect run_tool("--only leaks") == printed([])
+    expect run_tool("--only rust,picture") == printed(["age-003.ppm", "age-003-rust.ppm"])
   })
 }
 
 test "a picture isn't saved beside another panel's masks, though their names fit" with scenarios {
-  with_tool(() => {
-    write_file("a.panel", "panel 9 9\npaint red #b8502c")
-    expect run_command("a.panel --out out").exit_code == 0
-    write_file("a.panel", "panel 9 9\npaint red #b8502c\nscrape")
-    before = all_files()
-    expect run_command("a.panel --out out --only picture")
-      == mismatch_refusal(["age-000-steel.ppm", "age-000-coat-1-red.ppm"])
-    expect all_files() == before
+  with_panel("panel 9 9\npaint red #b8502c", () => {
+    expect run_tool().exit_code == 0
+    write_panel("panel 9 9\npaint red #b8502c\nscrape")
+    expect_refused("--only picture", folder_refusal(mismatched: [
+      "age-000-steel.ppm", "age-000-coat-1-red.ppm",
+    ]))
 
     // Another color leaves every mask as it was.
-    write_file("a.panel", "panel 9 9\npaint red #ff0000")
-    expect run_command("a.panel --out out --only picture") == printed(["age-000.ppm"])
+    write_panel("panel 9 9\npaint red #ff0000")
+    expect run_tool("--only picture") == printed(["age-000.ppm"])
   })
 }
 
 test "a file that's left out has to match in every byte, and be readable" with scenarios {
-  with_tool(() => {
-    expect run_command("tank -o out --only water").exit_code == 0
+  with_panel(tank, () => {
+    expect run_tool("--only water").exit_code == 0
     path = "out/age-010-water.ppm"
     contents = saved(path)
     (start, last) = (contents[..contents.size - 1], contents[contents.size - 1])
@@ -722,40 +683,32 @@ test "a file that's left out has to match in every byte, and be readable" with s
       else => main_host().edit_disk(disk => { disk.denied = [path] })
     }
 
-    before = all_files()
-    expect run_command("tank -o out --only picture") == mismatch_refusal(["age-010-water.ppm"])
-    expect all_files() == before
+    expect_refused("--only picture", folder_refusal(mismatched: ["age-010-water.ppm"]))
   })
 }
 
 test "the mask of a coat that's gone is refused whatever the kinds" with scenarios {
-  with_tool(() => {
+  with_panel(tank, () => {
     write_file("out/age-010-coat-1-red.ppm", "old")
-    stale = stale_refusal(["age-010-coat-1-red.ppm"])
-    expect run_command("tank -o out {only([each(Word.all)])}") == stale
+    stale: List<Text> = ["age-010-coat-1-red.ppm"]
+    expect run_tool(only([each(Word.all)])) == folder_refusal(stale)
 
     write_file("out/age-010-rust.ppm", "old")
-    expect run_command("tank -o out --only picture") == CommandResult {
-      exit_code: 1,
-      stderr: stale.stderr + mismatch_refusal(["age-010-rust.ppm"]).stderr,
-    }
+    expect run_tool("--only picture") == folder_refusal(stale, mismatched: ["age-010-rust.ppm"])
   })
 }
-
-fn ages_option(ages: [Int]) -> Text { "--ages {ages.map(age => "{age}").join(",")}" }
 
 test "after any two runs with --only, a saved age shows one panel, or the second wrote nothing" (
   first: (Steps, EarlyAges, Words),
   second: (Steps, EarlyAges, Words),
   is_same_panel: Bool,
 ) with scenarios {
-  with_tool(() => {
-    write_sample(first.0)
-    expect run_command("sample -o out {ages_option(first.1)} {only(first.2)}").exit_code == 0
+  with_panel(panel_of(first.0), () => {
+    expect run_tool("{ages_option(first.1)} {only(first.2)}").exit_code == 0
     before = files_in("out")
 
     // A full run into an empty folder shows what every file of these ages should be.
-    if not is_same_panel { write_sample(second.0) }
+    if not is_same_panel { write_panel(panel_of(second.0)) }
     names = save_ages("empty", second.1)
     chosen = names.filter(name => is_chosen(name, second.2))
     strays = before.keys().filter(name => {
@@ -770,13 +723,12 @@ test "after any two runs with --only, a saved age shows one panel, or the second
         and contents != saved("empty/{name}")
     })
 
-    outcome = run_command("sample -o out {ages_option(second.1)} {only(second.2)}")
+    outcome = run_tool("{ages_option(second.1)} {only(second.2)}")
     if strays.is_empty() and wrong.is_empty() {
       expect outcome == printed(chosen) and files_in("out") == expected
     } else {
-      stderr = stale_refusal(strays.sorted()).stderr + mismatch_refusal(wrong).stderr
-      expect outcome == CommandResult { exit_code: 1, stderr } and files_in("out") == before
-      expect not is_same_panel
+      expect outcome == folder_refusal(stale: strays.sorted(), mismatched: wrong)
+      expect files_in("out") == before and not is_same_panel
     }
   })
 }
@@ -785,11 +737,14 @@ test "a leak near the side gets past a weld or a bolt" with scenarios {
   (fitting, leak, years) =
     each(("weld 0 60 200 50", "20 20 10", 30), ("bolt 15 60 20", "5 20 4", 1))
   name = "{years.zero_pad(3)}-leak-1-gland"
-  with_tool(() => {
-    write_file(
-      "a.panel",
-      "panel 200 500\n{fitting}\npaint cream #dddddd\nleak gland {leak} drip\nyears {years} dry\n",
-    )
+  description = """
+    panel 200 500
+    {fitting}
+    paint cream #dddddd
+    leak gland {leak} drip
+    years {years} dry
+    """
+  with_panel(description, () => {
     expect_saves("--only leaks", ["age-{name}.ppm"])
     mask = mask_in(name)
     for y in 40..=439 { expect mask[y * 400..(y + 1) * 400].has(255) }
@@ -828,30 +783,18 @@ fn occupy(name: Str, occupant: Occupant) {
   })
 }
 
-// What the tool says of a folder where these names can't be replaced.
-fn blocked_refusal(names: [Text]) -> CommandResult {
-  problem = "this is a link, a folder or a file that can't be replaced"
-  lines = names.map(name => "rust: out/{name}: {problem}, so move it or choose another folder\n")
-  CommandResult { exit_code: 1, stderr: lines.join("") }
-}
-
 const reseeded = "panel 60 60 seed 2\nbolt 30 30 12\npaint green #3c6b55\nyears 3 wet\n"
 
 test "a link or a folder with a mask's name is refused before anything is saved" with scenarios {
-  with_tool(() => {
-    write_file("a.panel", reseeded)
+  with_panel(reseeded, () => {
     write_file("out/age-000.ppm", "old")
     write_file("out/age-003-water.ppm/note.txt", "mine")
     write_file("out/mine", "mine")
     occupy("age-003-rust.ppm", each(:folder, :link_in))
-    before = all_files()
-    outcome = run_command("a.panel --out out --ages 0,3")
-    expect all_files().keys() == before.keys() and all_files() == before
-    expect outcome == blocked_refusal(["age-003-rust.ppm", "age-003-water.ppm"])
+    expect_refused("--ages 0,3", folder_refusal(blocked: ["age-003-rust.ppm", "age-003-water.ppm"]))
 
     // Another age can still be saved.
-    expect run_command("a.panel --out out --ages 0")
-      == CommandResult { stdout: listing("000", ["green"]) }
+    expect run_tool("--ages 0") == printed(listing(0, ["green"]))
   })
 }
 
@@ -863,8 +806,7 @@ test "whatever has a file's name, a run saves all of its files or none" (
   words: Words?,
   occupants: Occupants,
 ) with scenarios {
-  with_tool(() => {
-    write_sample(steps)
+  with_panel(panel_of(steps), () => {
     write_file("mine", "mine")
     write_file("out/mine", "mine")
     names = save_ages("empty", [0, 1, 2])
@@ -888,13 +830,13 @@ test "whatever has a file's name, a run saves all of its files or none" (
     })
 
     option = if words is none { "" } else { only(kinds) }
-    outcome = run_command("sample -o out {ages_option(ages)} {option}")
+    outcome = run_tool("{ages_option(ages)} {option}")
     if blocked.is_empty() and left_out.is_empty() {
       expect outcome == printed(chosen)
       for name in chosen { expect saved("out/{name}") == saved("empty/{name}") }
     } else {
-      stderr = mismatch_refusal(left_out).stderr + blocked_refusal(blocked).stderr
-      expect outcome == CommandResult { exit_code: 1, stderr } and all_files() == before
+      expect outcome == folder_refusal(mismatched: left_out, blocked: blocked)
+      expect all_files() == before
     }
 
     expect saved("mine") == "mine".bytes and saved("out/mine") == "mine".bytes
@@ -903,50 +845,38 @@ test "whatever has a file's name, a run saves all of its files or none" (
 
 test "mistakes come before a name that can't be replaced, and stale masks are named with it"
     with scenarios {
-  with_tool(() => {
+  with_panel(typo, () => {
     write_file("out/age-000.ppm/note.txt", "mine")
     write_file("out/age-000-coat-1-red.ppm/note.txt", "mine")
-    write_file("typo", "panel 9 9\nyear 3 wet\n")
-    expect run_command("typo -o out") == refusal("typo:2: there's no statement called 'year'")
-    expect run_command("tank -o out --ages 0,11")
-      == refusal("--ages: expected an age from 0 to 10, but found '11'")
-    expect run_command("tank -o out --ages 0 --only all") == kind_refusal("all")
-    expect run_command("tank -o out --ages 0") == CommandResult {
-      exit_code: 1,
-      stderr: stale_refusal(["age-000-coat-1-red.ppm"]).stderr
-        + blocked_refusal(["age-000.ppm"]).stderr,
-    }
+    expect run_tool() == input_refusal("a.panel:2: there's no statement called 'year'")
+    write_panel(tank)
+    expect run_tool("--ages 0,11")
+      == input_refusal("--ages: expected an age from 0 to 10, but found '11'")
+    expect run_tool("--ages 0 --only all") == kind_refusal("all")
+    expect run_tool("--ages 0")
+      == folder_refusal(stale: ["age-000-coat-1-red.ppm"], blocked: ["age-000.ppm"])
   })
 }
 
 test "a word or a number outside quotes isn't cast on a plate" with scenarios {
-  with_tool(() => {
-    write_file("a.panel", "panel 100 100\nplate 50 50 90 40 PUMP 2\npaint green #3c6b55\n")
-    expect run_command("a.panel --out out")
-      == refusal("a.panel:2: lettering needs quotes, but found 'PUMP'")
-    write_file(
-      "a.panel",
-      """
-        panel 100 100
-        plate 50 20 90 30 "A"
-        plate 50 70 90 40 5 "A"
-        paint green #3c6b55
-        """,
-    )
-    expect run_command("a.panel --out out")
-      == refusal("a.panel:3: lettering needs quotes, but found '5'")
+  with_panel("panel 100 100\nplate 50 50 90 40 PUMP 2\npaint green #3c6b55\n", () => {
+    expect run_tool() == input_refusal("a.panel:2: lettering needs quotes, but found 'PUMP'")
+    write_panel("""
+      panel 100 100
+      plate 50 20 90 30 "A"
+      plate 50 70 90 40 5 "A"
+      paint green #3c6b55
+      """)
+    expect run_tool() == input_refusal("a.panel:3: lettering needs quotes, but found '5'")
     expect files_in("out").is_empty()
 
-    write_file(
-      "a.panel",
-      """
-        panel 100 100
-        plate 50 20 90 30   # a plain hatch
-        plate 50 70 90 40 "5" "" "Pump 2"   # three lines
-        paint green #3c6b55
-        scrape on plates
-        """,
-    )
+    write_panel("""
+      panel 100 100
+      plate 50 20 90 30   # a plain hatch
+      plate 50 70 90 40 "5" "" "Pump 2"   # three lines
+      paint green #3c6b55
+      scrape on plates
+      """)
     expect_saves("--only picture", ["age-000.ppm"])
   })
 }
@@ -960,13 +890,9 @@ const late_leak = """
   """
 
 test "the mask of a leak that began later has to match too, if it's left out" with scenarios {
-  with_tool(() => {
-    write_file("a.panel", late_leak)
+  with_panel(late_leak, () => {
     write_file("out/age-003-leak-1-gland.ppm", "old")
-    before = all_files()
-    expect run_command("a.panel --out out --only picture")
-      == mismatch_refusal(["age-003-leak-1-gland.ppm"])
-    expect all_files() == before
+    expect_refused("--only picture", folder_refusal(mismatched: ["age-003-leak-1-gland.ppm"]))
 
     // It's replaced if its kind is saved.
     expect_saves("--ages 3,1 --ages 3 --only leaks,picture", [
@@ -979,22 +905,21 @@ test "the mask of a leak that began later has to match too, if it's left out" wi
 
 test "a folder with the name of a later leak's mask is refused before anything is saved"
     with scenarios {
-  with_tool(() => {
-    write_file("a.panel", late_leak)
+  with_panel(late_leak, () => {
     write_file("out/age-003-leak-1-gland.ppm/note.txt", "mine")
-    before = all_files()
-    expect run_command("a.panel --out out --ages 0,3")
-      == blocked_refusal(["age-003-leak-1-gland.ppm"])
-    expect all_files() == before
+    expect_refused("--ages 0,3", folder_refusal(blocked: ["age-003-leak-1-gland.ppm"]))
   })
 }
 
 test "a leak that a weld leads off the side is carried on to row 531" with scenarios {
-  with_tool(() => {
-    write_file(
-      "a.panel",
-      "panel 200 500\nweld 0 190 200 180\npaint cream #dddddd\nleak gland 20 20 10 drip\nyears 1 dry",
-    )
+  description = """
+    panel 200 500
+    weld 0 190 200 180
+    paint cream #dddddd
+    leak gland 20 20 10 drip
+    years 1 dry
+    """
+  with_panel(description, () => {
     expect_saves("--only leaks", ["age-001-leak-1-gland.ppm"])
     for y, row in mask_in("001-leak-1-gland").chunks(400) {
       expect row.has(255) == (40 <= y <= 531)
@@ -1016,9 +941,8 @@ test "a late fitting or a wrong age is refused before the folder is made" with s
     ),
     (late_leak, "--ages 4 --only all", "--ages: expected an age from 0 to 3, but found '4'"),
   )
-  with_tool(() => {
-    write_file("a.panel", description)
-    expect run_command("a.panel --out out {options}") == refusal(message)
+  with_panel(description, () => {
+    expect run_tool(options) == input_refusal(message)
     main_host().run_function(() => { expect not io.exists("out") })
   })
 }
