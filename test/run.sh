@@ -75,17 +75,25 @@ test "$code" = 2
 grep -q "expected a number of years" error
 test ! -e bad
 
+# The folder has to be refused, and left as it was. The arguments are the folder, how many of its
+# files have to be named, a pattern for what follows "age-025-" in those lines, and any options.
+expect_refused() {
+  folder=$1 count=$2 pattern=$3
+  shift 3
+  ls -A "$folder" > before
+  code=0
+  timeout 40 "$PROGRAM" valve.panel --out "$folder" "$@" 2> error || code=$?
+  test "$code" = 1
+  test "$(grep -c "^rust: $folder/age-025-$pattern" error)" = "$count"
+  ls -A "$folder" | cmp - before
+}
+
 # Every stale mask is named, however many there are and whatever kind of file it is.
 mkdir stale stale/age-025-coat-folder.ppm
 ln -s nowhere stale/age-025-coat-link.ppm
 touch "stale/age-025-coat-$(printf 'caf\351\nlatin').ppm"
 (cd stale && seq -f 'age-025-coat-%g-old.ppm' 5000 | xargs touch)
-ls -A stale > before
-code=0
-"$PROGRAM" valve.panel --out stale --ages 0,25 2> error || code=$?
-test "$code" = 1
-test "$(grep -c '^rust: stale/age-025-coat-.*\.ppm: ' error)" = 5003
-ls -A stale | cmp - before
+expect_refused stale 5003 'coat-.*\.ppm: ' --ages 0,25
 
 # Pictures first and masks later come to the same files as one full run.
 "$PROGRAM" valve.panel --out parts --ages 25 --only picture > /dev/null
@@ -99,12 +107,7 @@ mkdir odd odd/age-025-steel.ppm
 ln -s nowhere odd/age-025-rust.ppm
 mkfifo odd/age-025-stain.ppm
 truncate -s 1G odd/age-025-grime.ppm
-ls -A odd > before
-code=0
-timeout 40 "$PROGRAM" valve.panel --out odd --only picture 2> error || code=$?
-test "$code" = 1
-test "$(grep -c '^rust: odd/age-025-.*\.ppm: --only leaves out' error)" = 4
-ls -A odd | cmp - before
+expect_refused odd 4 '.*\.ppm: --only leaves out' --only picture
 
 # A name that would be saved is refused if it's a link of any sort, a folder or a pipe.
 mkdir blocked blocked/age-025-steel.ppm
@@ -113,12 +116,7 @@ ln -s ../mine blocked/age-025-rust.ppm
 ln -s age-000.ppm blocked/age-025-stain.ppm
 ln -s nowhere blocked/age-025-grime.ppm
 mkfifo blocked/age-025-water.ppm
-ls -A blocked > before
-code=0
-timeout 40 "$PROGRAM" valve.panel --out blocked --ages 0,25 2> error || code=$?
-test "$code" = 1
-test "$(grep -c '^rust: blocked/age-025-.*\.ppm: this is a link, a folder' error)" = 5
-ls -A blocked | cmp - before
+expect_refused blocked 5 '.*\.ppm: this is a link, a folder' --ages 0,25
 test "$(cat mine blocked/age-000.ppm | uniq)" = mine
 
 # The folder itself may be a link. A hard-linked file is replaced, and its other name isn't.
