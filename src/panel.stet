@@ -3,14 +3,16 @@ part panel_terms
 
 import parallel
 import shading { vec2 }
+import ./brushing { is_brushed }
 import ./chipping
 import ./coats { CoatNumber }
-import ./description { Area, Description, Job, Leak, Paint, Scrape }
+import ./description { Description, Job, Leak, Paint, Scrape }
 import ./field { Field }
-import ./frame { Frame, are_in_order }
+import ./frame { Frame }
 import ./leaks { Trail }
 import ./noise { Noise }
 import ./paintwork { Paintwork, top_of }
+import ./patches { within_reach }
 import ./rain { Terrain }
 import ./relief { Relief }
 import ./runoff { Runoff }
@@ -465,36 +467,4 @@ fn Panel.scrape(edit self, scrape: Scrape) {
 
     if kept[k] is not none { @clean_at(index) }
   }
-}
-
-// The pixels that a job has to look at, so that a small patch is quick on any panel.
-fn within_reach(area: Area, frame: Frame) -> List<Int> {
-  claim are_in_order(result, frame.pixel_count())
-  claim area is :patch(_, _) or result == range_list(0, frame.pixel_count())
-
-  match area {
-    :everywhere | :on(_) => List.filled_by(frame.pixel_count(), index => index)
-    // A patch's edges stray by at most a quarter of its size, whether it's painted or scraped.
-    :patch(center, size) => frame.indexes_between(center - size * 0.75, center + size * 0.75)
-  }
-}
-
-fn is_brushed(area: Area, relief: Relief, noise: Noise, index: Int) -> Bool {
-  match area {
-    :everywhere => true
-    :on(part) => relief.parts[index] == part
-    :patch(center, size) => {
-      // The brush goes from side to side, so a patch's sides are more ragged than its top.
-      point = relief.heights.frame.point(index)
-      outside = (point - center).abs() - size / 2
-      outside.x < overshoot(noise.rough(point.over(vec2(60, 14)), 5), 5, size.x)
-        and outside.y < overshoot(noise.rough(point.over(vec2(50, 9)), 3), 2, size.y)
-    }
-  }
-}
-
-// How far the brush goes past a patch's edge, or stops short of it. That's up to about `usual`
-// millimetres, but a narrow patch is painted with more care.
-fn overshoot(wobble: F32, usual: F32, span: F32) -> F32 {
-  (wobble * min(usual, span / 8)).clamp(-span / 4, span / 4)
 }

@@ -2,7 +2,7 @@ import ./description { Part }
 import ./frame { Spot }
 import ./masks { Layer }
 import ./picture
-import ./samples { Extent, Rectangle, Sample, aged, levels_of, pixels_of }
+import ./samples { Rectangle, Sample, aged, levels_of, pixels_of }
 
 fn Panel.coats_at(self, x: Int, y: Int) -> List<CoatNumber> {
   @paintwork.pixels[@frame.index(Spot { x, y })].films.map(film => film.coat)
@@ -31,19 +31,6 @@ test "a small touch-up isn't lost, and a thin stripe isn't broken" {
   expect dab.coats_at(50, 50) == [0]
   stripe = aged("panel 200 40 detail 1\npaint red #ff0000 on patch 100 20 180 2")
   for x in 20..180 { expect stripe.coats_at(x, 20) == [0] }
-}
-
-test "a patch covers its middle, and stays near its outline" (across: Extent, seed: u32) {
-  (width, height) = each((across, across), (across, 30), (30, across))
-  panel =
-    aged("panel 50 50 detail 1 seed {seed}\npaint red #ff0000 on patch 25 25 {width} {height}")
-  for index, coats in panel.paintwork.pixels {
-    // This is 0 at the center, and 0.5 on the outline.
-    offset = (panel.frame.point(index) - vec2(25, 25)).over(vec2(F32(width), F32(height)))
-    reach = max(offset.x.abs(), offset.y.abs())
-    if reach < 0.25 { expect coats.has(0) }
-    if reach > 0.75 { expect coats.is_bare() }
-  }
 }
 
 test "rivets are painted with the bolts, and a plate's border with its letters" {

@@ -2,6 +2,7 @@
 import shading { Vec2, vec2 }
 import ./description { Area }
 import ./noise { Noise }
+import ./patches { max_stray }
 import ./relief { Relief }
 
 // How many of a pixel's coats are left on it, or none if the scraper doesn't touch it.
@@ -28,10 +29,10 @@ fn share_left(point: Vec2, center: Vec2, size: Vec2, pixel_size: F32, noise: Noi
 }
 
 // Is 0 at the inner side of an edge that's about `rim` millimetres wide, and 1 at the outer. Both
-// sides are within a quarter of the patch's `span` from where the edge was asked for.
+// sides are within `max_stray` of the patch's `span` from where the edge was asked for.
 fn across_edge(outside: F32, wobble: F32, rim: F32, span: F32) -> F32 {
   width = min(rim, span / 5)
-  leeway = span / 4 - width / 2
+  leeway = span * max_stray - width / 2
   middle = (wobble * min(6, span / 7)).clamp(-leeway, leeway)
   (outside - middle) / width + 0.5
 }
