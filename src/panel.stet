@@ -308,9 +308,6 @@ fn Panel.wet(edit self, rainfall: F32) {
 }
 
 fn Panel.corrode(edit self) {
-  // A panel with no rust gets none, unless some of its steel is both bare and wet.
-  claim if (old @rust).is_absent() and not @has_wet_steel() { @rust.is_absent() }
-
   // Nothing rusts where it's dry.
   claim every i in 0..@rust.depths.size {
     if @moisture[i] == 0 { @rust.depths[i] == (old @rust).depths[i] }

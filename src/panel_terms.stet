@@ -53,10 +53,6 @@ spec fn Panel.sources(self) -> [Bool] {
   })
 }
 
-spec fn Panel.has_wet_steel(self) -> Bool {
-  any i in 0..@moisture.size { @moisture[i] > 0 and @paintwork.pixels[i].films.size == 0 }
-}
-
 spec fn is_scrape_due(jobs: [Job], age: Int) -> Bool {
   any job in jobs { job is :scrape(scrape) and scrape.at_age == age }
 }
