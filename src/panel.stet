@@ -19,9 +19,10 @@ import ./runoff { Runoff }
 import ./rust { Rust, creep_adds_a_step, has_spread_from }
 import ./scraping { coats_kept }
 import ./stains {
-  Rates, Stains, downstream_is_lower, faded, is_downstream_of_rust, is_level_with_or_below_rust,
-  supply, was_washed,
+  Stains, downstream_is_lower, faded, is_downstream_of_rust, is_level_with_or_below_rust, supply,
+  was_washed,
 }
+import ./washing { run_leaks, run_rain }
 
 // The farthest that rust creeps in a year, in millimetres.
 const max_creep: F32 = 1.5
@@ -245,52 +246,10 @@ fn Panel.wet(edit self, rainfall: F32) {
         or was_washed(@runoff.routes, @frame, @rust.depths, i))
   }
 
-  supplies = parallel.filled_by(@frame.pixel_count(), index => {
-    supply(@rust.depths[index], @paintwork.pixels[index])
-  })
-
+  supplies = @stain_supplies()
   @stains.fade()
-  var runoff = Runoff.none_yet(@frame)
-  var rng = @noise.of(:stains).variant(@age).rng()
-  @terrain.rain(rainfall, @noise.of(:rain).variant(@age), route => {
-    invariant if rainfall == 0 { runoff.routes.size == 0 }
-    invariant every i in 0..@frame.pixel_count() {
-      @stains.amounts[i] >= faded((old @stains).amounts[i])
-        and (@stains.amounts[i] == faded((old @stains).amounts[i])
-          or was_washed(runoff.routes, @frame, @rust.depths, i))
-    }
-
-    runoff.add(route)
-    @stains.wash(@frame, route, supplies, Rates.random(@frame, edit rng))
-  })
-
-  for number in 0..@trails.size {
-    invariant @trails.size == (old @trails).size
-    invariant every trail in @trails { identical(trail.frame, @frame) }
-    invariant every k in 0..@trails.size {
-      if k < number {
-        @trails[k].is_extended_from((old @trails)[k], @age, runoff.trickles)
-      } else {
-        identical(@trails[k], (old @trails)[k])
-      }
-    }
-
-    invariant if rainfall == 0 {
-      every i in 0..@frame.pixel_count() {
-        if runoff.trickles[i] > 0 {
-          any k in 0..number { @trails[k].leak.runs_at(@age) and @trails[k].wetted[i] }
-        }
-      }
-    }
-
-    invariant every i in 0..@frame.pixel_count() {
-      @stains.amounts[i] >= faded((old @stains).amounts[i])
-        and (@stains.amounts[i] == faded((old @stains).amounts[i])
-          or was_washed(runoff.routes, @frame, supplies, i))
-    }
-
-    @trails[number].pass_year(@terrain, @noise, @age, supplies, edit runoff, edit @stains)
-  }
+  var runoff = run_rain(@terrain, @noise, @age, rainfall, supplies, edit @stains)
+  run_leaks(edit @trails, @terrain, @noise, @age, supplies, edit runoff, edit @stains)
 
   prove every i in 0..@frame.pixel_count() {
     every route in runoff.routes {
@@ -304,6 +263,23 @@ fn Panel.wet(edit self, rainfall: F32) {
 
   @moisture = @terrain.moisture(rainfall, runoff.trickles)
   @runoff = proof_only(runoff)
+  @gather_grime()
+}
+
+// How much rust a trickle can take up from each pixel.
+fn Panel.stain_supplies(self) -> List<u16> {
+  claim result.size == @frame.pixel_count()
+  claim every i in 0..result.size { (result[i] > 0) == (@rust.depths[i] > 0) }
+
+  parallel.filled_by(@frame.pixel_count(), index => {
+    supply(@rust.depths[index], @paintwork.pixels[index])
+  })
+}
+
+// Water leaves dirt behind, and a twentieth of the old dirt wears off.
+fn Panel.gather_grime(edit self) {
+  claim every i in 0..@frame.pixel_count() { @grime[i] <= (old @grime)[i] + @moisture[i] }
+
   for index, edit dirt in @grime { dirt = dirt - dirt / 20 + @moisture[index] }
 }
 

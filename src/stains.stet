@@ -76,6 +76,20 @@ pub spec fn was_washed(routes: [Route], frame: Frame, supplies: [u16], index: In
   any route in routes { is_downstream_of_rust(frame, route.spots, supplies, index) }
 }
 
+// Whether no stain has shrunk, and each that has grown is on one of these routes, at or after rust.
+pub spec fn Stains.is_washed_from(
+  self,
+  before: Stains,
+  routes: [Route],
+  frame: Frame,
+  supplies: [u16],
+) -> Bool {
+  @amounts.size == before.amounts.size and every i in 0..@amounts.size {
+    @amounts[i] >= before.amounts[i]
+      and (@amounts[i] == before.amounts[i] or was_washed(routes, frame, supplies, i))
+  }
+}
+
 pub spec fn is_level_with_or_below_rust(frame: Frame, depths: [Depth], index: Int) -> Bool {
   any j in 0..depths.size { depths[j] > 0 and j % frame.height <= index % frame.height }
 }
