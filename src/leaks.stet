@@ -93,25 +93,22 @@ pub fn Trail.pass_year(
   leak = copy @leak
   pattern = pattern_of(leak, noise)
   var rng = pattern.of(:stains).variant(age).rng()
-  var lowest: Int? = none
+
+  // The proof keeps the same note as `run` does, of whether a trickle has fallen far enough.
+  spec var has_fallen = false
   run(leak, terrain, pattern, age, route => {
     invariant @is_extended_from(old self, age, runoff.trickles)
     invariant @covers_new_water(old runoff, runoff, age)
     invariant runoff.routes.size >= (old runoff).routes.size
-    invariant if lowest is some(row) {
-      any k in (old runoff).routes.size..runoff.routes.size { runoff.routes[k].end().y == row }
+    invariant if has_fallen {
+      any k in (old runoff).routes.size..runoff.routes.size {
+        is_far_enough(leak, @frame, runoff.routes[k].end().y)
+      }
     }
 
     @follow(route, supplies, edit rng, edit runoff, edit stains)
-    lowest = max(lowest else 0, route.end().y)
+    spec has_fallen = has_fallen or is_far_enough(leak, @frame, route.end().y)
   })
-
-  // Fittings have led the longest trickles off the side. Only such a year gets this one, so that
-  // every other year keeps its pictures.
-  if not (lowest is some(row) and is_far_enough(leak, @frame, row)) {
-    route = lead_trickle(leak, terrain, pattern, age, :nowhere)
-    @follow(route, supplies, edit rng, edit runoff, edit stains)
-  }
 }
 
 // Runs one trickle, which wets and stains the panel and adds to the trail.
@@ -166,15 +163,19 @@ fn pattern_of(leak: Leak, noise: Noise) -> Noise {
   pattern
 }
 
-// Passes `visit` the leak's trickles in the year that starts at `age`.
+// Passes `visit` all of the leak's trickles in the year that starts at `age`. There's a long one
+// from the middle of the mouth, and then others from all along it. If fittings lead them off the
+// panel's side before any has fallen far enough, the long one runs again, with no way off.
 fn run(leak: Leak, terrain: Terrain, pattern: Noise, age: Int, visit: fn(Route)) {
   frame = terrain.heights.frame
   mouth = mouth_of(leak, frame)
   year = pattern.of(:rain).variant(age)
 
-  farthest = farthest_fall(leak, frame)
-  visit(lead_trickle(leak, terrain, pattern, age, :along_ledges))
+  lead = lead_trickle(leak, terrain, year, :along_ledges)
+  var has_fallen = is_far_enough(leak, frame, lead.end().y)
+  visit(lead)
 
+  farthest = fall_below_mouth(leak, frame)
   pixel_count = mouth.right - mouth.left + 1
   count = pixel_count * leak.flow.trickles_per_pixel
   for first in 0..count by batch_size {
@@ -185,25 +186,30 @@ fn run(leak: Leak, terrain: Terrain, pattern: Noise, age: Int, visit: fn(Route))
       terrain.trace(start, farthest * share * F32(rng.float()).pow(1.6), edit rng)
     })
 
-    for route in routes { visit(route) }
+    for route in routes {
+      has_fallen = has_fallen or is_far_enough(leak, frame, route.end().y)
+      visit(route)
+    }
   }
+
+  if not has_fallen { visit(lead_trickle(leak, terrain, year, :nowhere)) }
 }
 
 // How far water can fall below the mouth's own row, which counts toward the flow's distance.
-fn farthest_fall(leak: Leak, frame: Frame) -> F32 {
+fn fall_below_mouth(leak: Leak, frame: Frame) -> F32 {
   leak.flow.farthest_fall - 1 / frame.pixels_per_mm
 }
 
-// The year's one long trickle, from the middle of the mouth.
-fn lead_trickle(leak: Leak, terrain: Terrain, pattern: Noise, age: Int, way_off: WayOff) -> Route {
+// The year's long trickle. It takes the same route for any `way_off`, until it meets the side.
+fn lead_trickle(leak: Leak, terrain: Terrain, year: Noise, way_off: WayOff) -> Route {
   claim if way_off == :nowhere { is_far_enough(leak, terrain.heights.frame, result.end().y) }
   claim result.is_inside(terrain.heights.frame)
   claim result.spots[0] == terrain.heights.frame.spot_at(leak.center)
 
   frame = terrain.heights.frame
-  var rng = pattern.of(:rain).variant(age).variant(-1).rng()
+  var rng = year.variant(-1).rng()
   share = 0.6 + F32(rng.float()).powi(2) * 0.4
-  fall = farthest_fall(leak, frame) * share
+  fall = fall_below_mouth(leak, frame) * share
 
   // That's over half of the flow's distance, even after rounding and with the largest pixels.
   prove 0.59 <= share <= 1.01

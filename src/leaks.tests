@@ -90,10 +90,12 @@ test "each year, some water falls half as far as its flow allows, and none farth
     """)
   (leak, noise) = (description.leaks[0], Noise.new(seed))
   terrain = Terrain.new(Field.of(description.frame, _ => 0), [], noise)
-  var lowest = 0
-  run(leak, terrain, pattern_of(leak, noise), age, route => { lowest = max(lowest, route.end().y) })
-  expect F32(lowest) / detail.pixels_per_mm - 3 >= limit / 2
-  expect F32(lowest + 1) / detail.pixels_per_mm - 3 <= limit
+  var ends = List<Int>()
+  run(leak, terrain, pattern_of(leak, noise), age, route => ends.push(route.end().y))
+
+  // Nothing is in the way, so the first trickle gets there, and doesn't have to run again.
+  expect F32(ends[0]) / detail.pixels_per_mm - 3 >= limit / 2
+  expect ends.all(end => F32(end + 1) / detail.pixels_per_mm - 3 <= limit)
 }
 
 type Height = Int where 28 <= it <= 900

@@ -90,7 +90,10 @@ pub fn Terrain.rain(self, rainfall: F32, year: Noise, visit: fn(Route)) {
 
 // Where a trickle can run off the panel's side. Elsewhere it goes on down the side, and over any
 // fitting that's there.
-pub type WayOff = anywhere | along_ledges | nowhere
+pub type WayOff =
+  | anywhere      // wherever it drifts to the side, or a fitting leads it there
+  | along_ledges  // only where a fitting blocks its way down, and leads it to the side
+  | nowhere       // never, so it always falls its whole length, or to the bottom
 
 // Follows a trickle until it has fallen `length` millimetres and dried, or leaves the panel.
 pub fn Terrain.trace(
