@@ -27,7 +27,7 @@ pub fn edges(heights: Field) -> Field {
 pub fn grip(steel: Noise, coat: Noise, point: Vec2) -> u32 {
   flake = flake_center(coat, point)
   flaws = coat.rough(flake / 22, 3) * 0.8 + (coat.white(flake * 9) - 0.5) * 0.7
-  sweep = steel.variant(8).smooth(flake / 330) * 0.5
+  sweep = steel.branch(:grip_sweep).smooth(flake / 330) * 0.5
   wear_units((preparation(steel, flake) * 0.8 + flaws + sweep).exp() * 74)
 }
 
@@ -36,7 +36,8 @@ fn preparation(steel: Noise, point: Vec2) -> F32 { steel.rough(point.over(vec2(7
 
 // Paint cracks into ragged flakes. Returns the middle of the one that a point is in.
 pub fn flake_center(noise: Noise, point: Vec2) -> Vec2 {
-  ragged = point + vec2(noise.rough(point / 3, 2), noise.variant(7).rough(point / 3, 2)) * 0.8
+  ragged =
+    point + vec2(noise.rough(point / 3, 2), noise.branch(:flake_edges).rough(point / 3, 2)) * 0.8
   noise.nearest_site(ragged / 3.2) * 3.2
 }
 
@@ -51,7 +52,8 @@ pub fn yearly_wear(edge: F32, moisture: u16, rust: Depth) -> u32 {
 // How fast rust creeps under the paint here in a wet year, in millimetres. It varies so widely
 // that rust spreads in lobes, and leaves islands of sound paint.
 pub fn creep_speed(steel: Noise, point: Vec2) -> F32 {
-  (steel.variant(9).rough(point / 7, 3) * 1.3 - preparation(steel, point) * 1.5).exp() * 0.13
+  (steel.branch(:creep_speed).rough(point / 7, 3) * 1.3 - preparation(steel, point) * 1.5).exp()
+    * 0.13
 }
 
 // Gives the panel a year's knocks and scratches. Most of them land on edges.

@@ -207,7 +207,7 @@ fn lead_trickle(leak: Leak, terrain: Terrain, year: Noise, way_off: WayOff) -> R
   claim result.spots[0] == terrain.heights.frame.spot_at(leak.center)
 
   frame = terrain.heights.frame
-  var rng = year.variant(-1).rng()
+  var rng = year.branch(:lead_trickle).rng()
   share = 0.6 + F32(rng.float()).powi(2) * 0.4
   fall = fall_below_mouth(leak, frame) * share
 

@@ -23,6 +23,24 @@ pub type Purpose =
 
 pub fn Noise.of(self, purpose: Purpose) -> Noise { @variant(Int(purpose)) }
 
+// A use that branches off another's pattern. The numbers are arbitrary, and are chosen to miss
+// those of that pattern's octaves, coats or trickles. Never change one, or every old description
+// would give other pictures.
+pub table Branch | number: Int {
+  flake_edges    | 7   // of `preparation`, and of each coat
+  grip_sweep     | 8   // of `preparation`
+  creep_speed    | 9   // of `preparation`
+  rust_scale     | -1  // of `texture`
+  rust_grain     | -2  // of `texture`
+  rust_maturity  | -3  // of `texture`
+  stain_mottling | -4  // of `texture`
+  grime_mottling | -5  // of `texture`
+  rim_width      | -1  // of an age's `scrapes`
+  lead_trickle   | -1  // of a leak's year
+}
+
+pub fn Noise.branch(self, branch: Branch) -> Noise { @variant(branch.number) }
+
 // Returns one of many patterns that are unrelated to this one and to each other.
 pub fn Noise.variant(self, number: Int) -> Noise {
   Noise { key: scramble(@key +% u64.wrap(number) *% 0x9e37_79b9_7f4a_7c15 +% 1) }

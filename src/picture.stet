@@ -43,7 +43,7 @@ fn scale(depth: F32, noise: Noise, point: Vec2) -> F32 {
   smoothstep(
     -0.06,
     0.06,
-    noise.variant(-1).rough(point / 11, 5) - 1 + smoothstep(0, 2600, depth) * 1.15,
+    noise.branch(:rust_scale).rough(point / 11, 5) - 1 + smoothstep(0, 2600, depth) * 1.15,
   )
 }
 
@@ -54,9 +54,10 @@ fn brush_marks(noise: Noise, point: Vec2) -> F32 {
 
 fn material(panel: Panel, noise: Noise, index: Int) -> Material {
   point = panel.frame.point(index)
-  stain = stain_strength(panel, index) * (1 + noise.variant(-4).rough(point / 2.5, 3) * 0.15)
-  grime =
-    grime_strength(panel, index) * (1 + noise.variant(-5).rough(point.over(vec2(16, 40)), 6) * 0.6)
+  stain_mottling = noise.branch(:stain_mottling).rough(point / 2.5, 3)
+  grime_mottling = noise.branch(:grime_mottling).rough(point.over(vec2(16, 40)), 6)
+  stain = stain_strength(panel, index) * (1 + stain_mottling * 0.15)
+  grime = grime_strength(panel, index) * (1 + grime_mottling * 0.6)
   dirtied(stained(clean_material(panel, noise, index), stain), grime)
 }
 
@@ -102,9 +103,10 @@ fn clean_material(panel: Panel, noise: Noise, index: Int) -> Material {
 
 // Rust starts as a bright orange bloom on the steel, and darkens through brown to purple-black.
 fn rust(depth: F32, noise: Noise, point: Vec2) -> Material {
-  grain = noise.variant(-2).rough(point / 1.1, 2)
-  maturity =
-    smoothstep(-400, 2400, depth) + noise.variant(-3).rough(point / 13, 5) * 0.36 + grain * 0.17
+  grain = noise.branch(:rust_grain).rough(point / 1.1, 2)
+  maturity = smoothstep(-400, 2400, depth)
+    + noise.branch(:rust_maturity).rough(point / 13, 5) * 0.36
+    + grain * 0.17
   color = srgb(0xad6630)
     .mix(srgb(0x804527), smoothstep(0, 0.45, maturity))
     .mix(srgb(0x553225), smoothstep(0.4, 1.1, maturity))

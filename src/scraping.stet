@@ -24,7 +24,7 @@ pub fn coats_kept(area: Area, relief: Relief, noise: Noise, index: Int, coat_cou
 fn share_left(point: Vec2, center: Vec2, size: Vec2, pixel_size: F32, noise: Noise) -> F32 {
   outside = (point - center).abs() - size / 2
   wobble = vec2(noise.rough(point.over(vec2(40, 16)), 4), noise.rough(point.over(vec2(16, 40)), 4))
-  rim = (noise.variant(-1).rough(point / 9, 3) * 0.6).exp() * 3 + pixel_size * 2
+  rim = (noise.branch(:rim_width).rough(point / 9, 3) * 0.6).exp() * 3 + pixel_size * 2
   max(across_edge(outside.x, wobble.x, rim, size.x), across_edge(outside.y, wobble.y, rim, size.y))
 }
 
