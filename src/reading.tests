@@ -116,6 +116,20 @@ test "a fitting that's listed after its coat is late, and not missing" {
     == "3: 'bolt' has to come before the paint and the years"
 }
 
+fn mistake_after_panel(lines: Str) -> Text { mistake_in("panel 9 9\n{lines}") }
+
+// Which message wins, for a fitting or a shelter that comes late.
+test mistake_after_panel {
+  "shelter 4 4 5 5\nbolt 4 4 5"          => "none"
+  "scrape\nshelter 4 4 5 5"              => "3: 'shelter' has to come before the leaks and the scrapes"
+  "scrape\nyears 1 dry\nshelter 4 4 5 5" => "4: 'shelter' has to come before the paint and the years"
+  "paint a #000000\nscrape\nbolt 4 4 5"  => "4: 'bolt' has to come before the paint and the years"
+  "years 1 dry\nbolt 4 4 5 6"            => "3: 'bolt' has to come before the paint and the years"
+  "years 1 dry\nbolt 4 4"                => "3: expected a size from 1 to 100000, but the line ended"
+  "years 1 dry\nshelter 4 4 5"           => "3: expected a size from 1 to 100000, but the line ended"
+  "years 1 dry\nBolt 4 4 5"              => "3: there's no statement called 'Bolt'"
+}
+
 test "a mistake in a scrape is explained" {
   expect mistake_in("panel 9 9\nscrape bolts") == "2: didn't expect 'bolts'"
   expect mistake_in("panel 9 9\nscrape on")
@@ -181,6 +195,18 @@ table Thing  | line: Str {
 }
 
 type Things = List<Thing> where it.size <= 4
+
+test "no fitting or shelter can follow the history's first line" {
+  line = each(Thing.all).line.replace("x", "20")
+  (word, _) = line.cut(' ')
+  (history, missed) = each(
+    ("paint a #000000", "the paint and the years"),
+    ("years 1 dry", "the paint and the years"),
+    ("leak a 4 4 4 weep", "the leaks and the scrapes"),
+    ("scrape", "the leaks and the scrapes"),
+  )
+  expect mistake_after_panel("{history}\n{line}") == "3: '{word}' has to come before {missed}"
+}
 
 test "a coat is refused just if its part wouldn't show with everything in view" (things: Things) {
   var in_view = "panel 200 40 detail 1\n", out_of_view = "panel 1 1\n"
