@@ -107,56 +107,75 @@ fn side_for(length: F32, pixels_per_mm: F32) -> Side? {
   Side.of(max(try (length * pixels_per_mm - 0.5).ceil().to_int(), 1))
 }
 
+// A line's first word. Fittings and shelters come first, before any line of the history.
+table Statement | comes_first: Bool {
+  panel         | false
+  bolt          | true
+  rivet         | true
+  bolts         | true
+  rivets        | true
+  flange        | true
+  plate         | true
+  seam          | true
+  weld          | true
+  shelter       | true
+  paint         | false
+  scrape        | false
+  leak          | false
+  stop          | false
+  years         | false
+}
+
 fn read_statement(edit line: Line, edit description: Description) {
   claim if succeeds and (old description).is_in_order() { description.is_in_order() }
 
+  word = line.word("a statement")
+  statement =
+    Statement.from_name(word) else fail line.mistake("there's no statement called '{word}'")
   age = description.last_age()
-  match line.word("a statement")[..] {
-    "paint" => description.jobs.push(:paint(read_paint(edit line, age)))
-    "scrape" => description.jobs.push(:scrape(read_scrape(edit line, age)))
-    "leak" => description.leaks.push(read_leak(edit line, description))
-    "stop" => read_stop(edit line, edit description.leaks, age)
-    "years" => description.spells.push(read_spell(edit line, age))
-    "panel" => fail line.mistake("there's already a 'panel' line")
-    other => {
-      if other == "shelter" {
-        description.shelters.push(Shelter {
-          center: read_point(edit line),
-          size: read_extent(edit line),
-        })
-      } else {
-        description.fittings.push(read_fitting(edit line, other))
-      }
+  match statement {
+    :panel => fail line.mistake("there's already a 'panel' line")
+    :bolt => description.fittings.push(:bolts([read_point(edit line)], read_size(edit line)))
+    :rivet => description.fittings.push(:rivets([read_point(edit line)], read_size(edit line)))
+    :bolts | :rivets => description.fittings.push(read_fasteners(edit line, statement))
+    :flange => description.fittings.push(:flange(read_point(edit line), read_size(edit line)))
+    :plate => description.fittings.push(read_plate(edit line))
+    :seam | :weld => description.fittings.push(read_joint(edit line, statement))
+    :shelter => description.shelters.push(read_shelter(edit line))
+    :paint => description.jobs.push(:paint(read_paint(edit line, age)))
+    :scrape => description.jobs.push(:scrape(read_scrape(edit line, age)))
+    :leak => description.leaks.push(read_leak(edit line, description))
+    :stop => read_stop(edit line, edit description.leaks, age)
+    :years => description.spells.push(read_spell(edit line, age))
+  }
 
-      if age > 0 or description.jobs.any(job => job is :paint(_)) {
-        fail line.mistake("'{other}' has to come before the paint and the years")
-      }
-
-      if not description.jobs.is_empty() or not description.leaks.is_empty() {
-        fail line.mistake("'{other}' has to come before the leaks and the scrapes")
-      }
-    }
+  // This comes last, so that a mistake in the words that were read wins over the line's place.
+  if statement.comes_first and history_so_far(description) is some(history) {
+    fail line.mistake("'{word}' has to come before {history}")
   }
 }
 
-fn read_fitting(edit line: Line, statement: Str) -> Fitting {
-  match statement {
-    "bolt" => :bolts([read_point(edit line)], read_size(edit line))
-    "rivet" => :rivets([read_point(edit line)], read_size(edit line))
-    "flange" => :flange(read_point(edit line), read_size(edit line))
-    "plate" => read_plate(edit line)
-    "bolts" | "rivets" => {
-      (centers, size) = read_fasteners(edit line)
-      if statement == "bolts" { :bolts(centers, size) } else { :rivets(centers, size) }
-    }
-    "seam" | "weld" => {
-      from = read_point(edit line)
-      to = read_point(edit line)
-      if (to - from).length() < 1 { fail line.mistake("its ends have to be 1 mm apart or more") }
-      if statement == "seam" { :seam(from, to) } else { :weld(from, to) }
-    }
-    else => fail line.mistake("there's no statement called '{statement}'")
+// How a message names the history that has been read, or none if it hasn't begun. If it has lines
+// of both sorts, the paint and the years win.
+fn history_so_far(description: Description) -> Text? {
+  if not description.spells.is_empty() or description.jobs.any(job => job is :paint(_)) {
+    "the paint and the years"
+  } else if not description.leaks.is_empty() or description.jobs.any(job => job is :scrape(_)) {
+    "the leaks and the scrapes"
+  } else {
+    none
   }
+}
+
+fn read_shelter(edit line: Line) -> Shelter {
+  Shelter { center: read_point(edit line), size: read_extent(edit line) }
+}
+
+fn read_joint(edit line: Line, statement: Statement) -> Fitting {
+  from = read_point(edit line)
+  to = read_point(edit line)
+  if (to - from).length() < 1 { fail line.mistake("its ends have to be 1 mm apart or more") }
+  if statement == :seam { :seam(from, to) } else { :weld(from, to) }
 }
 
 fn read_plate(edit line: Line) -> Fitting {
@@ -175,8 +194,8 @@ fn read_plate(edit line: Line) -> Fitting {
   :plate(center, size, lines)
 }
 
-// Reads "COUNT SIZE row X Y X Y" or "COUNT SIZE ring X Y DIAMETER", as centers and a size.
-fn read_fasteners(edit line: Line) -> (List<Vec2>, F32) {
+// Reads "COUNT SIZE row X Y X Y" or "COUNT SIZE ring X Y DIAMETER".
+fn read_fasteners(edit line: Line, statement: Statement) -> Fitting {
   count = line.whole_number("a count", 2, max_fasteners_in_line)
   size = read_size(edit line)
   centers = match line.word("'row' or 'ring'")[..] {
@@ -196,7 +215,7 @@ fn read_fasteners(edit line: Line) -> (List<Vec2>, F32) {
     other => fail line.mistake("expected 'row' or 'ring', but found '{other}'")
   }
 
-  (centers, size)
+  if statement == :bolts { :bolts(centers, size) } else { :rivets(centers, size) }
 }
 
 fn read_point(edit line: Line) -> Vec2 {
