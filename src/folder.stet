@@ -33,12 +33,15 @@ pub fn check_folder(folder: Path, description: Description, ages: Ages, kinds: [
 // Picks the names that look like a coat's or a leak's mask at one of these ages, but that the age
 // doesn't have. Every other layer has the same name in any description.
 fn stale_masks(present: [Text], description: Description, ages: Ages) -> List<Text> {
-  var current = Set<Text>()
+  masks = file_names.coat_and_leak_masks(present, ages)
+  if masks.is_empty() { return [] }
+
+  var stale = Set.of(masks)
   for age in ages {
-    for file in files_at(description, age) { current.add(file.name) }
+    for file in files_at(description, age) { _ = stale.swap_remove(file.name) }
   }
 
-  file_names.coat_and_leak_masks(present, ages).filter(name => not current.has(name))
+  masks.filter(name => stale.has(name))
 }
 
 // Finds the files that would stay beside the new ones, and aren't what this description gives.
