@@ -1,58 +1,26 @@
 # Fifty Years of Rust
 
-Ages a painted metal panel, as a reference for scenic painters. Paint chips at edges, rain trickles
-around bolts and seams, and rust creeps under the coats and stains whatever lies below.
+This program ages a painted metal panel, as a reference for scenic painters. You describe the panel's
+bolts, seams and coats of paint, and its years of weather. Paint then chips at edges, rain trickles
+around the fittings, and rust creeps under the coats and stains whatever lies below. You get a lit
+picture of each age that you ask for, and a mask of each layer, all as PPM files.
+
+## Running it
+
+From this folder, build the program and age one of the examples:
 
     stet build
     tmp/main examples/valve.panel --out tmp/valve --ages 0,10,30,50
 
-That takes about ten seconds. Without `--ages`, it saves the end of the history. It prints each
-file's name, and exits with 2 for a mistake in the input, or 1 if it can't save.
-
-Each age gets a lit picture, such as `age-050.ppm`, and a mask for each layer beside it:
-
-| Mask | White means |
-|-|-|
-| `age-050-steel.ppm` | no paint is left, whether or not the steel has rusted |
-| `age-050-rust.ppm` | deep rust, in the open or under paint |
-| `age-050-coat-1-red-lead.ppm`, and so on | this coat is still there, even if later ones cover it |
-| `age-050-stain.ppm` | a heavy rust stain |
-| `age-050-grime.ppm` | heavy dirt |
-| `age-050-water.ppm` | very wet in the year just past |
-| `age-050-leak-1-gland.ppm`, and so on | this leak's water has run here, in any year so far |
-
-To save just some of these, list their kinds after `--only`:
-
-    tmp/main examples/valve.panel --out tmp/valve --ages 0,10,30,50 --only picture
-    tmp/main examples/valve.panel --out tmp/valve --ages 30 --only rust,coats
-
-The kinds are `picture`, `steel`, `rust`, `coats`, `stain`, `grime`, `water` and `leaks`, in small
-letters. `coats` is every coat's mask, and `leaks` is every leak's. The files have their usual names,
-bytes and order, and a second `--only` adds to the first. A kind that an age doesn't have gives no
-file there. An unknown or empty kind is a mistake, which comes after any in the description or the ages.
-
-Files of the same names are replaced, and no file is ever deleted. So if the folder has a name such as
-`age-050-coat-*.ppm` or `age-050-leak-*.ppm`, for an age that you ask for, and the age has no such
-mask, the folder is refused: each such file is named on standard error, nothing is written for any
-age, and the exit code is 1. Move those files, or choose another folder. Other ages and other files
-don't matter, and mistakes in the description, the ages or the kinds come first.
-
-The folder is refused in the same way if `--only` would leave a new file beside a picture or a mask
-of the same age that isn't, byte for byte, what this description gives. So you can add masks to the
-pictures that you saved earlier, but can't mix two panels. To compare such files, the run goes through
-the history an extra time, which can take as long again.
-
-It's also refused if a file that the run would save can't be replaced, because its name is a symbolic
-link, a folder or anything else but a plain file that you may write. Nothing is ever written through
-such a link. The output folder itself may be a link, and a hard-linked file is replaced like any other.
-
-Save to a folder one run at a time. Two runs at once can mix their files.
+That takes several seconds, and prints each file's name as it's saved. Open `tmp/valve/age-050.ppm` to
+see the valve after fifty years. Without `--ages`, the program saves just the end of the history. It
+exits with 2 for a mistake in the input, or with 1 if it can't save.
 
 ## Describing a panel
 
-The panel comes first, then its fittings and shelters, and then its history in order. Lengths are in
-millimetres. `X Y` is measured from the top left corner to a thing's center. examples/ has four,
-and indoor-valve.panel shows how to place a streak: scrape a patch, and put a leak at its top.
+A description is a text file with one statement on each line. The panel comes first, then its fittings
+and shelters, and then its history in order. Lengths are in millimetres. `X Y` is measured from the
+top left corner to a thing's center. A `#` starts a comment if it begins a line or stands by itself.
 
     panel 300 200 seed 7
     seam 0 50 300 50
@@ -63,6 +31,12 @@ and indoor-valve.panel shows how to place a streak: scrape a patch, and put a le
     years 20 wet
     paint cream #ddd3b8   # over the rust
     years 15 stormy
+
+Save that as `pump.panel`, and run this to see it new, just repainted and at the end of its history:
+
+    tmp/main pump.panel --out tmp/pump --ages 0,20,35
+
+These are all of the statements. Square brackets mark what you can leave out.
 
 | Line | Meaning |
 |-|-|
@@ -88,11 +62,67 @@ Coats and scrapes of one age act in the order they're listed, and that age's fil
 Either is a mistake on `bolts`, `flanges`, `plates` or `letters` if the description lists no such
 part. One that's hidden, tiny or off the panel still counts, and a patch may be off the panel too.
 
+There are four longer descriptions in examples/. One of them, indoor-valve.panel, shows how to place a
+streak: scrape a patch, and put a leak at its top.
+
+## The files that you get
+
+Each age gets a lit picture, such as `age-050.ppm`, and a mask for each layer beside it:
+
+| Mask | White means |
+|-|-|
+| `age-050-steel.ppm` | no paint is left, whether or not the steel has rusted |
+| `age-050-rust.ppm` | deep rust, in the open or under paint |
+| `age-050-coat-1-red-lead.ppm`, and so on | this coat is still there, even if later ones cover it |
+| `age-050-stain.ppm` | a heavy rust stain |
+| `age-050-grime.ppm` | heavy dirt |
+| `age-050-water.ppm` | very wet in the year just past |
+| `age-050-leak-1-gland.ppm`, and so on | this leak's water has run here, in any year so far |
+
+To save just some of these, list their kinds after `--only`:
+
+    tmp/main examples/valve.panel --out tmp/valve --ages 0,10,30,50 --only picture
+    tmp/main examples/valve.panel --out tmp/valve --ages 30 --only rust,coats
+
+The kinds are `picture`, `steel`, `rust`, `coats`, `stain`, `grime`, `water` and `leaks`, in small
+letters. `coats` is every coat's mask, and `leaks` is every leak's. The files have their usual names,
+bytes and order, and a second `--only` adds to the first. A kind that an age doesn't have gives no
+file there. An unknown or empty kind is a mistake, which comes after any in the description or the ages.
+
+## Saving to a folder that has files
+
+Files of the same names are replaced, and no file is ever deleted. So that you never end up with a mix
+of two panels, a folder is refused for any of three reasons.
+
+- **It has a stale mask.** That's a name such as `age-050-coat-*.ppm` or `age-050-leak-*.ppm`, for an
+  age that you ask for, when the age has no such mask.
+- **A file that `--only` leaves out doesn't match.** A new file is never saved beside a picture or a
+  mask of the same age that isn't, byte for byte, what this description gives. You can still add masks
+  to the same panel's pictures. To compare such files, the run goes through the history an extra time,
+  which can take as long again.
+- **A file that would be saved can't be replaced.** Its name is a symbolic link, a folder or anything
+  else but a plain file that you may write. Nothing is ever written through such a link. The output
+  folder itself may be a link, and a hard-linked file is replaced like any other.
+
+Each such file is then named on standard error, nothing is written for any age, and the exit code is 1.
+Move those files, or choose another folder. Other ages and other files don't matter, and mistakes in
+the description, the ages or the kinds are reported first.
+
+## Limits
+
+- A picture has at most 16 million pixels. Memory grows with the coats too, so a picture of that size
+  takes about 2 GB with one coat, and 5 GB with twenty.
+- Water can cling under a sloping weld or seam for over a metre, and carry a streak that far sideways.
+- Save to a folder one run at a time, since two runs at once can mix their files. No check of the
+  folder sees what changes there in the meantime.
+- A run that's killed, or whose disk fills up or fails while it's saving, can leave a new picture
+  beside old masks.
+
 ## What's proved, and what's tested
 
 The rules below are proved, for every panel and every year, apart from what's marked as only tested.
-Reading the description and the options, and drawing the pictures and masks, are never proved. Nor is
-it proved that the program can't crash.
+That the description and the options are read correctly is only tested, and so is the drawing of the
+pictures and masks. Nor is it proved that the program can't crash.
 
 ### How a panel ages
 
@@ -133,12 +163,14 @@ it proved that the program can't crash.
 
 To check the drawing, tests take the rust, the stains and the grime out of a weathered panel in turn,
 and see that its picture changes where that layer's mask says. They also check the coats' masks
-against the picture's colors. The look was judged by eye.
+against the picture's colors. Checksums of a few panels catch a change in their files' bytes. The look
+was judged by eye.
 
 ### What a run saves
 
 - **Snapshots.** An extra snapshot never alters the history. Every file is the picture or a mask of
   the panel at an age that was asked for, and that panel depends on the description and the age alone.
+  The coats and leaks that its masks are named after are just the ones that the panel has had.
 - **Kinds.** Only files of the chosen kinds are saved, and the choice changes no file's name or bytes.
   *Only tested:* which files are of which kind, and that a run without `--only` chooses every kind.
 - **Nothing is skipped.** Once saving has begun, it goes through every age and every file of the
@@ -158,9 +190,3 @@ against the picture's colors. The look was judged by eye.
   looked up. If one is found that can't be replaced, nothing is written.
   *Only tested:* that the list has just the names that the run would save, that links, folders, pipes
   and write-protected files are told from plain files, and that nothing is written through a link.
-
-No check of the folder sees what changes there in the meantime. And a run that's killed, or whose disk
-fills up or fails while it's saving, can leave a new picture beside old masks.
-
-A description without leaks or scrapes, run without `--only`, gives the same bytes as it did before
-those were added. That's only tested, by one panel's checksum.
