@@ -251,6 +251,7 @@ fn Panel.wet(edit self, rainfall: F32) {
   var runoff = run_rain(@terrain, @noise, @age, rainfall, supplies, edit @stains)
   run_leaks(edit @trails, @terrain, @noise, @age, supplies, edit runoff, edit @stains)
 
+  // Water never climbs, so no new stain is above all of the rust, as the claim on Panel requires.
   prove every i in 0..@frame.pixel_count() {
     every route in runoff.routes {
       if is_downstream_of_rust(@frame, route.spots, @rust.depths, i) {

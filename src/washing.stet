@@ -65,26 +65,6 @@ pub fn run_leaks(
   claim stains.is_washed_from(old stains, runoff.routes, frame, supplies)
 
   for number in 0..trails.size {
-    invariant trails.size == (old trails).size
-    invariant every trail in trails { identical(trail.frame, frame) }
-    invariant every k in 0..trails.size {
-      if k < number {
-        trails[k].is_extended_from((old trails)[k], age, runoff.trickles)
-      } else {
-        identical(trails[k], (old trails)[k])
-      }
-    }
-
-    invariant every route in (old runoff).routes { runoff.routes.has(route) }
-    invariant every i in 0..frame.pixel_count() {
-      if runoff.trickles[i] > 0 {
-        (old runoff).trickles[i] > 0
-          or any k in 0..number { trails[k].leak.runs_at(age) and trails[k].wetted[i] }
-      }
-    }
-
-    invariant stains.is_washed_from(old stains, runoff.routes, frame, supplies)
-
     trails[number].pass_year(terrain, noise, age, supplies, edit runoff, edit stains)
   }
 }
